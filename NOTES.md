@@ -1,0 +1,21 @@
+# Notes
+
+## Open questions about the spec
+- **How is a dead counter told from a quiet lane?** The files have no fault flag, so it's judged by
+  how many vehicles a run of zeros should have seen. A road that really was closed looks the same,
+  and those days are left out too.
+- **How alike is "similar"?** The spec gives no number. It's a tolerance that the user can change.
+- **Should bank and school holidays be left out of a short count?** The spec doesn't name them, so
+  they count as ordinary days, in the factors and in the error ranges alike.
+- **Can one counter be a group?** With only a few counters it has to be. It gives figures, but no
+  error range, since there's no second counter to try it on.
+
+## Rules that must always hold
+1. A day is used only if it has exactly one count for each of its hours: 23 when the clocks go
+   forward, 25 when they go back, and otherwise 24.
+2. A dead counter's zeros never count as an empty road.
+3. A gap in a permanent counter's year doesn't tilt its average toward the seasons that are left.
+4. Counters share a group only if each is like every other one in it.
+5. A short count is scaled by the group that it's most like. If it's like none, it's marked
+   unmatched and gets no annual figure.
+6. When a permanent counter is treated as a short count, its own factors are never used to scale it.

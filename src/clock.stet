@@ -1,0 +1,58 @@
+// The clocks in Wales. An hour is known by its date and its slot, which is the number of hours that
+// have passed since midnight. A slot differs from the hour on the clock only after the clocks
+// change.
+
+import time { Date }
+import tzdata
+import zone
+
+const wales = tzdata.load("Europe/London") else panic("the tz database has London")
+
+// Before 1848 the clocks weren't a whole number of hours from GMT, and every day needs a next day.
+pub type Year = Int where 1848 <= it <= 9998
+
+pub type Position =
+  | slot(Int)
+  | repeated(first: Int)  // The clocks went back, so this is either that slot or the next.
+  | skipped               // The clocks went forward, and never showed this time.
+
+pub data Stamp { date: Date, position: Position }
+pub type BadTime = unreadable | not_on_the_hour
+
+pub fn hours_in(date: Date) -> Int {
+  next = date.plus_days(1) else panic("a counted day has a next day")
+  slot_of(date, wales.start_of_day(next))
+}
+
+pub fn clock_hour(date: Date, slot: Int) -> time.Hour {
+  wales.to_local(wales.start_of_day(date) + 1h * slot).time.hour
+}
+
+pub fn is_weekend(date: Date) -> Bool { date.weekday() >= 6 }
+
+fn slot_of(date: Date, moment: Moment) -> Int {
+  (moment - wales.start_of_day(date)).seconds() / 3600
+}
+
+// Reads the time at which an hour starts. One with no offset is what the clocks in Wales showed.
+pub fn read_stamp(text: Str) -> Stamp {
+  parsed =
+    zone.parse_iso8601(text) else zone.parse("%d/%m/%Y %H:%M", text) else fail BadTime.unreadable
+  local = if parsed.offset is none {
+    parsed.local_time()
+  } else {
+    wales.to_local(parsed.moment() else fail BadTime.unreadable)
+  }
+
+  date = local.date
+  if Year.of(date.year) is none { fail BadTime.unreadable }
+  if local.time.ms_since_midnight() % 1h.ms() != 0 { fail BadTime.not_on_the_hour }
+
+  position: Position = match parsed.moment_in(wales) {
+    :unique(moment) => :slot(slot_of(date, moment))
+    :ambiguous(first, _) => :repeated(slot_of(date, first))
+    :skipped(_, _) => :skipped
+  }
+
+  Stamp { date, position }
+}

@@ -1,0 +1,4 @@
+// Made-up data that the tests share.
+import time { Date }
+
+pub fn date(text: Str) -> Date { Date.parse(text) else panic("a test's date is valid") }

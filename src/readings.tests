@@ -1,0 +1,63 @@
+import ./samples { date }
+
+fn parse(text: Str) -> Readings {
+  var readings = Readings.new()
+  readings.add_csv(text)
+  readings
+}
+
+fn day_from(day: Str, rows: Str) -> DayLog {
+  parse("site,start,count\n{rows}").sites["a"][date(day)]
+}
+
+test "columns are found by name, and rows may come in any order" {
+  readings = parse(
+    "\u{feff}Count, Site ,note,START\r\n7,\"Pont, Llŷn\",x,2026-05-04 09:00\r\n,,,\r\n"
+      + " 5 ,b,,2026-05-04 08:00\r\n6,\"Pont, Llŷn \",,2026-05-04 08:00\r\n"
+  )
+  expect readings.sites.keys() == ["Pont, Llŷn", "b"]
+  day = readings.sites["Pont, Llŷn"][date("2026-05-04")]
+  expect day.slots[7] is none and day.slots[8] == 6 and day.slots[9] == 7
+}
+
+test "a blank count is a missing hour and not a zero" {
+  expect day_from("2026-05-04", "a,2026-05-04 08:00,").slots.all(slot => slot is none)
+}
+
+test "autumn's two 01:00 rows are kept in order, and a third is extra" {
+  rows = "a,2026-10-25 01:00,4\na,2026-10-25 01:00,3\n"
+  day = day_from("2026-10-25", rows)
+  expect day.slots[1] == 4 and day.slots[2] == 3 and not day.has_extra_hour
+  expect day_from("2026-10-25", rows + "a,2026-10-25 01:00,2").has_extra_hour
+}
+
+test "a second count for an hour is extra, and so is one for spring's missing hour" {
+  expect day_from("2026-05-04", "a,2026-05-04 08:00,1\na,2026-05-04T07:00Z,1").has_extra_hour
+  expect day_from("2026-03-29", "a,2026-03-29 01:00,0").has_extra_hour
+  expect not day_from("2026-03-29", "a,2026-03-29 01:00,").has_extra_hour
+}
+
+test "a bad row is refused with its line" {
+  row = each(
+    "a,2026-05-04 08:00,-1",
+    "a,2026-05-04 08:00,1.5",
+    "a,2026-05-04 08:00,1000001",
+    "a,2026-05-04 08:00,99999999999999999999999",
+    "a,2026-05-04 08:30,1",
+    "a,Monday,1",
+    ",2026-05-04 08:00,1",
+    "a,2026-05-04 08:00",
+  )
+  expect parse("site,start,count\na,2026-05-04 07:00,1000000\n{row}") fails BadLine { line: 3, .. }
+  expect parse(each("", "site,count\n")) fails BadLine { line: 1, .. }
+}
+
+test "any date and hour is stored or refused" (day: Date, hour: time.Hour, is_utc: Bool) {
+  suffix = if is_utc { "Z" } else { "" }
+  readings = parse("site,start,count\na,{day}T{hour.zero_pad(2)}:00{suffix},1") catch _ {
+    expect day.year < 1848 or day.year == 9999
+    return
+  }
+
+  expect readings.sites["a"].size == 1
+}

@@ -1,4 +1,37 @@
 // Made-up data that the tests share.
 import time { Date }
+import ./clock
+import ./days { Site }
+import ./readings { Readings }
 
 pub fn date(text: Str) -> Date { Date.parse(text) else panic("a test's date is valid") }
+
+pub fn dates(first: Str, last: Str) -> List<Date> { date(first).through(date(last)) }
+
+// A site whose counter gave `traffic(date, clock hour)` for each hour of these dates.
+pub fn site_with(name: Str, counted: [Date], traffic: fn(Date, Int) -> Int?) -> Site {
+  var all = Readings.new()
+  for day in counted {
+    for slot in 0..clock.hours_in(day) {
+      count = traffic(day, clock.clock_hour(day, slot))
+      all.add(name, clock.Stamp { date: day, position: :slot(slot) }, count)
+    }
+  }
+
+  days.screen(all)[0]
+}
+
+// The same as rows of a file.
+pub fn rows_with(name: Str, counted: [Date], traffic: fn(Date, Int) -> Int) -> Text {
+  var text = ""
+  for day in counted {
+    for slot in 0..clock.hours_in(day) {
+      hour = clock.clock_hour(day, slot)
+      text.add("{name},{day} {hour.zero_pad(2)}:00,{traffic(day, hour)}\n")
+    }
+  }
+
+  text
+}
+
+pub const header = "site,start,count\n"

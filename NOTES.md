@@ -19,3 +19,13 @@
 5. A short count is scaled by the group that it's most like. If it's like none, it's marked
    unmatched and gets no annual figure.
 6. When a permanent counter is treated as a short count, its own factors are never used to scale it.
+
+## Other rules
+- The clocks are those of Europe/London, whatever the machine's zone is. Years run from 1848 to 9998.
+- An hour that's given twice spoils its day, even if the counts agree. Two directions have to be
+  added together first, or named as two sites.
+- A run of zeros is dead if 10 or more vehicles were expected in it. It spoils every day it touches.
+- An hour is expected to carry the site's median for that hour, over the other working days or
+  weekend days within 14 days, leaving out days with no traffic at all.
+- It's never expected to carry less than 2% of its day's total or 2 vehicles from 07:00 to 19:00,
+  0.5% in the hour before that and the three after, and 0.1% at night.

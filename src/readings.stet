@@ -25,6 +25,9 @@ fn DayLog.new(date: Date) -> DayLog {
   DayLog { date, slots: List.filled_by(clock.hours_in(date), _ => none) }
 }
 
+// The vehicles in the hours that have a count.
+pub fn DayLog.total(self) -> Int { @slots.sum(slot => Int(slot else 0)) }
+
 fn DayLog.record(edit self, position: clock.Position, count: Count) {
   // A count is never overwritten, and none goes missing unnoticed.
   claim every at, kept in old @slots { kept is none or @slots[at] == kept }

@@ -6,6 +6,7 @@ import ./sheet { Sheet, numbers, words }
 table describe_flaw(flaw: Flaw) -> Str {
   :missing_hours => "hours missing"
   :extra_hour    => "more hours than the day has"
+  :dead_counter  => "dead counter"
 }
 
 pub fn day_sheet(sites: [Site]) -> Sheet {

@@ -1,0 +1,85 @@
+// Tells a dead counter from an empty road. A quiet lane can be empty all night, while one empty
+// hour on a main road is a fault. So a run of zeros is judged by the traffic that it should have
+// seen.
+
+import ./clock
+import ./readings { Count, DayLog, SiteLog }
+
+// If 10 vehicles are due, the chance that none comes is about 1 in 22,000.
+const too_many_to_miss = 10
+const nearby_days = 14
+
+// The least that an hour of any open road is expected to carry: a share of its day's total, and a
+// number of vehicles. These catch a counter that fails at the same time every day.
+table Period | per_thousand: Int | vehicles: Int {
+  daytime    | 20                | 2
+  twilight   | 5                 | 0
+  night      | 1                 | 0
+}
+
+table period_of(hour: Int) -> Period {
+  7..=18       => :daytime
+  6 or 19..=21 => :twilight
+  else         => :night
+}
+
+// The median for this hour on the site's other working days or weekend days nearby.
+fn usual_count(logs: SiteLog, log: DayLog, hour: Int) -> Count? {
+  var counts = List<Count>()
+  for offset in -nearby_days..=nearby_days {
+    date = log.date.plus_days(offset) else panic("a counted day has days around it")
+    if offset == 0 or clock.is_weekend(date) != clock.is_weekend(log.date) { continue }
+    other = logs.get(date) else continue
+    if other.total() == 0 { continue }
+    for slot, count in other.slots {
+      if count is some(vehicles) and clock.clock_hour(date, slot) == hour { counts.push(vehicles) }
+    }
+  }
+
+  counts.sorted().get(counts.size / 2)
+}
+
+pub fn expected_count(logs: SiteLog, log: DayLog, slot: Int) -> Size {
+  hour = clock.clock_hour(log.date, slot)
+  period = period_of(hour)
+  least = max(log.total() * period.per_thousand / 1000, period.vehicles)
+  if usual_count(logs, log, hour) is some(usual) { max(usual, least) } else { least }
+}
+
+// For each hour that reads zero, the vehicles that were expected in it. Other hours have none.
+fn silences(logs: SiteLog, log: DayLog) -> List<Size?> {
+  List.filled_by(log.slots.size, slot => {
+    if log.slots[slot] == 0 { expected_count(logs, log, slot) } else { none }
+  })
+}
+
+fn silences_on(logs: SiteLog, log: DayLog, days_later: Int) -> List<Size?> {
+  date = log.date.plus_days(days_later) else panic("a counted day has days around it")
+  if logs.get(date) is some(other) { silences(logs, other) } else { [] }
+}
+
+fn missed_at_start(hours: [Size?]) -> Size {
+  var missed = 0
+  for hour in hours { missed += hour else break }
+  missed
+}
+
+// `before` and `after` are the vehicles missed by zeros that reach this day's two midnights.
+fn has_dead_run(hours: [Size?], before: Size, after: Size) -> Bool {
+  var missed = before
+  for at, hour in hours {
+    missed = if hour is some(expected) { missed + expected } else { 0 }
+    if missed >= too_many_to_miss { return true }
+    if hour is not none and at == hours.size - 1 { return missed + after >= too_many_to_miss }
+  }
+
+  false
+}
+
+// Whether the counter was dead for any part of this day.
+pub fn was_dead(logs: SiteLog, log: DayLog) -> Bool {
+  if log.slots.all(count => count != 0) { return false }
+  before = missed_at_start(silences_on(logs, log, -1).reversed())
+  after = missed_at_start(silences_on(logs, log, 1))
+  log.total() == 0 or has_dead_run(silences(logs, log), before, after)
+}

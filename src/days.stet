@@ -8,6 +8,7 @@ import ./readings { Count, DayLog, Readings, SiteLog }
 
 pub type Day { pub readonly date: Date, pub readonly counts: List<Count> }
   claim @counts.size == clock.hours_in(@date)
+  claim @counts.sum() > 0
 
 pub type Flaw = missing_hours | extra_hour | dead_counter
 pub data LeftOut { date: Date, flaw: Flaw }

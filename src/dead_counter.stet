@@ -64,10 +64,34 @@ fn missed_at_start(hours: [Size?]) -> Size {
   missed
 }
 
+spec fn is_run(hours: [Size?], from: Int, to: Int) -> Bool {
+  0 <= from < to <= hours.size and every at in from..to { hours[at] is not none }
+}
+
+spec fn missed_in(hours: [Size?]) -> Int { hours.sum(hour => Int(hour else 0)) }
+
 // `before` and `after` are the vehicles missed by zeros that reach this day's two midnights.
 fn has_dead_run(hours: [Size?], before: Size, after: Size) -> Bool {
+  claim if not result {
+    every from in 0..hours.size {
+      every to in 0..=hours.size {
+        if is_run(hours, from, to) { missed_in(hours[from..to]) < 10 }
+      }
+    }
+  }
+
   var missed = before
   for at, hour in hours {
+    invariant every from in 0..at {
+      if is_run(hours, from, at) { missed_in(hours[from..at]) <= missed }
+    }
+
+    invariant every from in 0..at {
+      every to in 0..=at {
+        if is_run(hours, from, to) { missed_in(hours[from..to]) < 10 }
+      }
+    }
+
     missed = if hour is some(expected) { missed + expected } else { 0 }
     if missed >= too_many_to_miss { return true }
     if hour is not none and at == hours.size - 1 { return missed + after >= too_many_to_miss }
@@ -78,8 +102,20 @@ fn has_dead_run(hours: [Size?], before: Size, after: Size) -> Bool {
 
 // Whether the counter was dead for any part of this day.
 pub fn was_dead(logs: SiteLog, log: DayLog) -> Bool {
+  claim if log.total() == 0 { result }
+  claim if not result {
+    every from in 0..log.slots.size {
+      every to in from..=log.slots.size {
+        if log.slots[from..to].all(count => count == 0) {
+          missed_in(silences(logs, log)[from..to]) < 10
+        }
+      }
+    }
+  }
+
+  if log.total() == 0 { return true }
   if log.slots.all(count => count != 0) { return false }
   before = missed_at_start(silences_on(logs, log, -1).reversed())
   after = missed_at_start(silences_on(logs, log, 1))
-  log.total() == 0 or has_dead_run(silences(logs, log), before, after)
+  has_dead_run(silences(logs, log), before, after)
 }

@@ -53,3 +53,7 @@ fn screen_site(name: Str, logs: SiteLog) -> Site {
 pub fn screen(readings: Readings) -> List<Site> {
   readings.sites.keys().sorted().map(name => screen_site(name, readings.sites[name]))
 }
+
+pub fn Site.days_in(self, year: clock.Year) -> List<Day> {
+  @days.filter(day => day.date.year == year)
+}

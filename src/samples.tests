@@ -35,3 +35,9 @@ pub fn rows_with(name: Str, counted: [Date], traffic: fn(Date, Int) -> Int) -> T
 }
 
 pub const header = "site,start,count\n"
+
+pub fn whole_year() -> List<Date> { dates("2026-01-01", "2026-12-31") }
+
+pub fn is_near(found: F64, expected: F64, margin: F64) -> Bool {
+  (found - expected).abs() <= margin
+}

@@ -31,3 +31,7 @@
   0.5% in the hour before that and the three after, and 0.1% at night.
 - A permanent counter needs a usable day for every weekday of every month. A missing day is taken
   to be the mean of the same weekday in its month.
+- The closest counters are grouped first. Each member has the same weight in its group's factors.
+- A group is called "summer visitor" if July and August average 1.25 or more, or else "weekend
+  leisure" if its weekend averages 1.1 or more, or else "commuter" if both rush hours are a fifth
+  busier than midday, or else "general". A name that's taken gets a number.

@@ -1,6 +1,7 @@
 // How a road's traffic varies by month, weekday and hour, apart from how busy the road is.
 
 import time { Date }
+import ./shape { Difference, Shape }
 
 // A kind of day is a weekday in a month, such as a Tuesday in May.
 pub const kinds_of_day = 12 * 7
@@ -33,4 +34,60 @@ pub fn Pattern.new(take hours: List<[F64; 24]>) -> Pattern {
 // The traffic to expect on this date, as a multiple of the annual average.
 pub fn Pattern.factor(self, date: Date) -> F64 {
   @month_factors[date.month - 1] * @weekday_factors[date.weekday() - 1]
+}
+
+// Each pattern has the same weight, however busy its road is.
+pub fn mean(patterns: [Pattern]) -> Pattern {
+  require not patterns.is_empty()
+
+  var hours = List.filled(kinds_of_day, [0.0; 24])
+  for each in patterns {
+    for kind, day in each.hours {
+      for hour, level in day { hours[kind][hour] += level / F64(patterns.size) }
+    }
+  }
+
+  Pattern(hours)
+}
+
+// The shape to expect of a count that has one day for each of these kinds.
+pub fn Pattern.shape_on(self, kinds: [Kind]) -> Shape {
+  var expected = Shape.new()
+  for kind in kinds {
+    for hour, level in @hours[kind] { expected.add(kind % 7 >= 5, hour, level) }
+  }
+
+  expected
+}
+
+// Two roads are only as alike as their hours or their seasons, whichever differ more.
+pub fn Pattern.difference(self, other: Pattern) -> Difference {
+  all_year: List<Kind> = List.filled_by(kinds_of_day, kind => kind)
+  by_hour = @shape_on(all_year).difference(other.shape_on(all_year))
+  max(by_hour, shape.difference(@month_factors, other.month_factors))
+}
+
+fn Pattern.on_working_days(self, hour: Int) -> F64 {
+  var level = 0.0
+  for kind, day in @hours {
+    if kind % 7 < 5 { level += day[hour] }
+  }
+
+  level
+}
+
+fn Pattern.has_rush_hours(self) -> Bool {
+  morning = max(@on_working_days(7), @on_working_days(8))
+  evening = max(@on_working_days(16), @on_working_days(17))
+  midday = [10, 11, 12, 13].sum(hour => @on_working_days(hour)) / 4.0
+  min(morning, evening) >= 1.2 * midday
+}
+
+// This is only a label, and no figure depends on it.
+pub fn Pattern.description(self) -> Text {
+  july_and_august = @month_factors[6..8].sum() / 2.0
+  weekend = @weekday_factors[5..].sum() / 2.0
+  if july_and_august >= 1.25 { return "summer visitor" }
+  if weekend >= 1.1 { return "weekend leisure" }
+  if @has_rush_hours() { "commuter" } else { "general" }
 }

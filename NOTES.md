@@ -35,3 +35,4 @@
 - A group is called "summer visitor" if July and August average 1.25 or more, or else "weekend
   leisure" if its weekend averages 1.1 or more, or else "commuter" if both rush hours are a fifth
   busier than midday, or else "general". A name that's taken gets a number.
+- A permanent counter that can't be measured gets a warning, and doesn't change the exit code.

@@ -3,9 +3,13 @@
 import cli
 import io
 import system
+import ./clock { Year }
+import ./counters { Counter }
 import ./days { Site }
+import ./groups { Group }
 import ./readings { Readings }
 import ./reports
+import ./shape { Difference }
 import ./sheet { Sheet }
 
 // Estimates annual average daily traffic (AADT) from short counts.
@@ -16,11 +20,20 @@ data Options {
 }
 
 type Command =
-  | days(files: Files)  // list each day's total, or why the day can't be used
+  | groups(permanent: cli.File, Grouping)   // list each permanent counter's group and AADT
+  | factors(permanent: cli.File, Grouping)  // list each group's weekday and month factors
+  | days(files: Files)                      // list each day's total, or why the day can't be used
 
+data Grouping {
+  year: Year?,                // the year of the factors, if not the one with the most usable days
+  tolerance: Tolerance = 12,  // how far apart two patterns may be and still be alike
+}
+
+type Tolerance = Difference where 0 <= it <= 100
 type Files = List<cli.File> where it.size > 0
 
 Options is cli.Cli { command as "COMMAND" }
+Grouping is cli.Cli { year as "--year YEAR", tolerance as "--tolerance PERCENT" }
 
 type Failure { exit_code: u8, message: Text }
 
@@ -39,8 +52,36 @@ fn read_sites(files: [cli.File]) -> List<Site> {
   days.screen(all)
 }
 
+// A counter that can't be measured is reported, and the run goes on without it.
+fn read_groups(file: cli.File, options: Grouping) -> (Year, List<Group>) {
+  sites = read_sites([file])
+  year = options.year
+    else counters.fullest_year(sites)
+    else fail Failure { exit_code: 1, message: "{file.text()}: no day is usable" }
+  var measured = List<Counter>()
+  for site in sites {
+    counter = counters.measure(site, year) catch gap {
+      Log.line("aadt: {system.unquoted_line(reports.describe_gap(site, year, gap))}")
+      continue
+    }
+
+    measured.push(counter)
+  }
+
+  if measured.is_empty() {
+    fail Failure { exit_code: 1, message: "{file.text()}: no permanent counter covers {year}" }
+  }
+
+  (year, groups.form_groups(measured, options.tolerance))
+}
+
 fn run(command: Command) -> Sheet {
   match command {
+    :groups(permanent, options) => {
+      (year, all) = read_groups(permanent, options)
+      reports.group_sheet(year, all)
+    }
+    :factors(permanent, options) => reports.factor_sheet(read_groups(permanent, options).1)
     :days(files) => reports.day_sheet(read_sites(files))
   }
 }

@@ -1,6 +1,8 @@
 // These tests run the real main on a simulated machine.
+import time
 import server/scenarios { CommandResult, run_command, write_file }
-import ./samples { dates, header, rows_with }
+import ./roads { Road, commuter, visitor }
+import ./samples { dates, header, rows_with, whole_year }
 
 fn with_tool(scene: fn()) { scenarios.run(main, autostart: false, scene) }
 
@@ -39,5 +41,64 @@ test "bad input stops the run, and says where it is" with scenarios {
     expect run_command("days none.csv")
       == CommandResult { exit_code: 2, stderr: "aadt: none.csv: no such file or folder\n" }
     expect run_command("days").exit_code == 2
+  })
+}
+
+fn Road.rows(self, name: Str, counted: [time.Date]) -> Text {
+  rows_with(name, counted, (date, hour) => @count(date, hour))
+}
+
+fn write_permanent() {
+  write_file(
+    "permanent.csv",
+    header
+      + commuter.rows("A470", whole_year())
+      + visitor.rows("B4413", whole_year())
+      + Road { ..commuter, size: 20, august: 80 }.rows("A483", whole_year()),
+  )
+}
+
+test "groups and factors describe the permanent counters" with scenarios {
+  with_tool(() => {
+    write_permanent()
+    expect run_command("groups permanent.csv") == CommandResult {
+      stdout: """
+        group           site   year  days  aadt
+        commuter        A470   2026   365  2081
+        commuter        A483   2026   365  4092
+        summer visitor  B4413  2026   365  2647
+
+        """,
+    }
+
+    expect run_command("groups permanent.csv --tolerance 0.5").stdout.contains("commuter 2  ")
+    factors = run_command("factors permanent.csv --csv").stdout.lines().map(line => "{line}")
+    expect factors.size == 20
+    expect factors[0] == "period,commuter,summer visitor"
+    expect factors[7] == "Sunday,0.615,1.000"
+    expect factors[15] == "August,0.906,1.843"
+  })
+}
+
+test "a counter with a gap is reported and left out" with scenarios {
+  with_tool(() => {
+    part = commuter.rows("A5", dates("2026-01-01", "2026-11-30"))
+    warning = "aadt: A5 is left out, as it has no usable Monday in December 2026\n"
+    write_file("two.csv", header + part + commuter.rows("A470", whole_year()))
+    expect run_command("groups two.csv --csv") == CommandResult {
+      stdout: "group,site,year,days,aadt\ncommuter,A470,2026,365,2081\n",
+      stderr: warning,
+    }
+
+    write_file("one.csv", header + part)
+    expect run_command("groups one.csv") == CommandResult {
+      exit_code: 1,
+      stderr: warning + "aadt: one.csv: no permanent counter covers 2026\n",
+    }
+
+    expect run_command("groups one.csv --year 2025").stderr.ends_with("covers 2025\n")
+    write_file("empty.csv", header)
+    expect run_command("groups empty.csv")
+      == CommandResult { exit_code: 1, stderr: "aadt: empty.csv: no day is usable\n" }
   })
 }

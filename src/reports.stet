@@ -1,7 +1,19 @@
 // What each command prints.
 
+import ./clock { Year }
+import ./counters { Gap }
 import ./days { Flaw, Site }
+import ./groups { Group }
 import ./sheet { Sheet, numbers, words }
+
+const weekday_names: [Str; 7] = [
+  "Monday", "Tuesday", "Wednesday", "Thursday", "Friday", "Saturday", "Sunday",
+]
+
+const month_names: [Str; 12] = [
+  "January", "February", "March", "April", "May", "June", "July", "August", "September", "October",
+  "November", "December",
+]
 
 table describe_flaw(flaw: Flaw) -> Str {
   :missing_hours => "hours missing"
@@ -26,4 +38,35 @@ pub fn day_sheet(sites: [Site]) -> Sheet {
 
   columns = [words("site"), words("date"), numbers("hours"), numbers("vehicles"), words("status")]
   Sheet { columns, rows }
+}
+
+pub fn describe_gap(site: Site, year: Year, gap: Gap) -> Text {
+  (weekday, month) = (weekday_names[gap.kind % 7], month_names[gap.kind / 7])
+  "{site.name} is left out, as it has no usable {weekday} in {month} {year}"
+}
+
+pub fn group_sheet(year: Year, groups: [Group]) -> Sheet {
+  var rows = List<List<Text>>()
+  for group in groups {
+    for counter in group.members {
+      aadt = counter.annual_average.to_fixed(0)
+      rows.push([group.name, counter.name, "{year}", "{counter.days.size}", aadt])
+    }
+  }
+
+  columns = [words("group"), words("site"), numbers("year"), numbers("days"), numbers("aadt")]
+  Sheet { columns, rows }
+}
+
+pub fn factor_sheet(groups: [Group]) -> Sheet {
+  var rows = List<List<Text>>()
+  for at, name in weekday_names {
+    rows.push(["{name}"] + groups.map(group => group.pattern.weekday_factors[at].to_fixed(3)))
+  }
+
+  for at, name in month_names {
+    rows.push(["{name}"] + groups.map(group => group.pattern.month_factors[at].to_fixed(3)))
+  }
+
+  Sheet { columns: [words("period")] + groups.map(group => numbers(group.name)), rows }
 }

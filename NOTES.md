@@ -36,3 +36,6 @@
   leisure" if its weekend averages 1.1 or more, or else "commuter" if both rush hours are a fifth
   busier than midday, or else "general". A name that's taken gets a number.
 - A permanent counter that can't be measured gets a warning, and doesn't change the exit code.
+- All of a site's usable days in the year make one short count, even if they're months apart.
+- A count that's equally like two groups goes to the one that's listed first.
+- A day of 23 or 25 hours counts for its real total, and has the same factors as any Sunday.

@@ -20,19 +20,33 @@ data Options {
 }
 
 type Command =
-  | groups(permanent: cli.File, Grouping)   // list each permanent counter's group and AADT
+  | estimate(permanent: cli.File, short: Files, Estimating)  // scale each short count to a year
+  | groups(permanent: cli.File, Grouping)  // list each permanent counter's group and AADT
   | factors(permanent: cli.File, Grouping)  // list each group's weekday and month factors
-  | days(files: Files)                      // list each day's total, or why the day can't be used
+  | days(files: Files)  // list each day's total, or why the day can't be used
 
 data Grouping {
-  year: Year?,                // the year of the factors, if not the one with the most usable days
-  tolerance: Tolerance = 12,  // how far apart two patterns may be and still be alike
+  year: Year?,  // the year of the factors, if not the one with the most usable days
+  tolerance: Tolerance = default_tolerance,  // how far apart two patterns may be and still be alike
 }
+
+data Estimating {
+  year: Year?,  // the year of the factors, if not the one with the most usable days
+  tolerance: Tolerance = default_tolerance,  // how far apart two patterns may be and still be alike
+  counted: Year?,  // the year of the short counts, if not that of the factors
+}
+
+const default_tolerance: Difference = 12
 
 type Tolerance = Difference where 0 <= it <= 100
 type Files = List<cli.File> where it.size > 0
 
 Options is cli.Cli { command as "COMMAND" }
+
+Estimating is cli.Cli {
+  year as "--year YEAR", tolerance as "--tolerance PERCENT", counted as "--counted YEAR"
+}
+
 Grouping is cli.Cli { year as "--year YEAR", tolerance as "--tolerance PERCENT" }
 
 type Failure { exit_code: u8, message: Text }
@@ -77,6 +91,11 @@ fn read_groups(file: cli.File, options: Grouping) -> (Year, List<Group>) {
 
 fn run(command: Command) -> Sheet {
   match command {
+    :estimate(permanent, short, options) => {
+      tolerance = options.tolerance
+      (year, all) = read_groups(permanent, Grouping { year: options.year, tolerance })
+      reports.estimate_sheet(read_sites(short), options.counted else year, all, tolerance)
+    }
     :groups(permanent, options) => {
       (year, all) = read_groups(permanent, options)
       reports.group_sheet(year, all)

@@ -102,3 +102,32 @@ test "a counter with a gap is reported and left out" with scenarios {
       == CommandResult { exit_code: 1, stderr: "aadt: empty.csv: no day is usable\n" }
   })
 }
+
+test "estimate gives a figure only to a count that matches a group" with scenarios {
+  with_tool(() => {
+    write_permanent()
+    week = dates("2026-08-03", "2026-08-09")
+    write_file(
+      "short.csv",
+      header
+        + visitor.rows("Beach", week)
+        + rows_with("Dead", week, (_, _) => 0)
+        + Road { use: :night_freight }.rows("Docks", week)
+        + commuter.rows("School", dates("2026-12-29", "2027-01-04")),
+    )
+    expect run_command("estimate permanent.csv short.csv --csv") == CommandResult {
+      stdout: """
+        site,year,days,left out,group,difference,aadt,note
+        Beach,2026,7,0,summer visitor,0.0%,2647,
+        Dead,2026,0,7,,,,under 3 usable days in 2026
+        Docks,2026,7,0,unmatched,77.6%,,resembles no group
+        School,2026,3,4,commuter,0.0%,2063,
+
+        """,
+    }
+
+    later = run_command("estimate permanent.csv short.csv --csv --counted 2027").stdout
+    expect later.contains("Beach,2027,0,7,,,,under 3 usable days in 2027\n")
+    expect later.contains("School,2027,4,3,commuter,0.0%,2063,")
+  })
+}

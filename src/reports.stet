@@ -3,7 +3,9 @@
 import ./clock { Year }
 import ./counters { Gap }
 import ./days { Flaw, Site }
+import ./expansion
 import ./groups { Group }
+import ./shape { Difference }
 import ./sheet { Sheet, numbers, words }
 
 const weekday_names: [Str; 7] = [
@@ -69,4 +71,37 @@ pub fn factor_sheet(groups: [Group]) -> Sheet {
   }
 
   Sheet { columns: [words("period")] + groups.map(group => numbers(group.name)), rows }
+}
+
+pub fn estimate_sheet(sites: [Site], year: Year, groups: [Group], tolerance: Difference) -> Sheet {
+  patterns = groups.map(group => group.pattern)
+  var rows = List<List<Text>>()
+  for site in sites {
+    usable = site.days_in(year)
+    unused = site.days.size + site.left_out.size - usable.size
+    cells: List<Text> = match expansion.expand(usable, patterns, tolerance) {
+      :too_few_days => ["", "", "", "under {expansion.least_days} usable days in {year}"]
+      :unmatched(nearest) => ["unmatched", "{nearest}%", "", "resembles no group"]
+      :matched(group, difference, annual_average) => [
+        groups[group].name,
+        "{difference}%",
+        annual_average.to_fixed(0),
+        "",
+      ]
+    }
+
+    rows.push([site.name, "{year}", "{usable.size}", "{unused}"] + cells)
+  }
+
+  columns = [
+    words("site"),
+    numbers("year"),
+    numbers("days"),
+    numbers("left out"),
+    words("group"),
+    numbers("difference"),
+    numbers("aadt"),
+    words("note"),
+  ]
+  Sheet { columns, rows }
 }

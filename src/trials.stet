@@ -1,0 +1,102 @@
+// Finds error ranges by pretending that each permanent counter ran for only a week.
+
+import sorted
+import time
+import ./counters { Counter }
+import ./days { Day }
+import ./expansion
+import ./groups { Group }
+import ./pattern { Pattern }
+import ./shape { Difference }
+
+// A range leaves out one trial in 20 at each end, which means little with fewer than that.
+const least_trials = 20
+
+// Which days of the week were counted, from Monday.
+pub type Weekdays = [Bool; 7]
+
+pub fn weekdays_of(days: [Day]) -> Weekdays {
+  var weekdays = [false; 7]
+  for day in days { weekdays[day.date.weekday() - 1] = true }
+  weekdays
+}
+
+// One pretended count. `ratio` is the true annual average over the estimate.
+pub type Outcome = unmatched | matched(group: Size, ratio: F64)
+pub data Trial { site: Text, outcome: Outcome }
+
+fn members_except(group: Group, site: Str) -> List<Counter> {
+  claim every other in result { other.name != site }
+  claim result.size == group.members.count(member => member.name != site)
+
+  group.members.filter(member => member.name != site)
+}
+
+// The group's pattern if this counter had never been there, or none if it's the only member.
+fn pattern_without(group: Group, site: Str) -> Pattern? {
+  others = members_except(group, site)
+  if others.is_empty() { none } else { pattern.mean(others.map(member => member.pattern)) }
+}
+
+// The counter's days on these weekdays, for each week from Monday in which all of them are usable.
+fn brief_counts(counter: Counter, weekdays: Weekdays) -> List<List<Day>> {
+  var weeks = Map<time.Date, List<Day>>()
+  for day in counter.days {
+    if weekdays[day.date.weekday() - 1] { weeks.get_or_insert(day.date.monday(), []).push(day) }
+  }
+
+  weeks.values().filter(week => weekdays_of(week) == weekdays)
+}
+
+// Each pretended count has to find its own group, as a real one does, so the errors include those
+// from choosing the wrong group.
+fn try_counter(
+  counter: Counter,
+  all: [Group],
+  weekdays: Weekdays,
+  tolerance: Difference,
+) -> List<Trial> {
+  var patterns = List<Pattern>(), positions = List<Size>()
+  for at, group in all {
+    patterns.push(pattern_without(group, counter.name) else continue)
+    positions.push(at)
+  }
+
+  var trials = List<Trial>()
+  for days in brief_counts(counter, weekdays) {
+    outcome: Outcome = match expansion.expand(days, patterns, tolerance) {
+      :too_few_days => continue
+      :unmatched(_) => :unmatched
+      :matched(at, _, estimate) => :matched(positions[at], counter.annual_average / estimate)
+    }
+
+    trials.push(Trial { site: counter.name, outcome })
+  }
+
+  trials
+}
+
+pub fn run(all: [Group], weekdays: Weekdays, tolerance: Difference) -> List<Trial> {
+  // A lone counter has no other to be scaled by.
+  if all.sum(group => group.members.size) < 2 { return [] }
+  all.flat_map(
+    group => group.members.flat_map(counter => try_counter(counter, all, weekdays, tolerance))
+  )
+}
+
+// Multiples of an estimate. The estimate itself is always inside its range.
+pub data Range { low: F64, high: F64 } where low <= 1.0 <= high
+
+// The range that held the truth in 9 of 10 trials that were assigned to this group.
+pub fn range_for(trials: [Trial], all: [Group], group: Size) -> Range? {
+  // Without a second member, all that could be tried on a group is roads that aren't like it.
+  if all[group].members.size < 2 { return none }
+  var ratios = List<F64>()
+  for trial in trials {
+    if trial.outcome is :matched(found, ratio) and found == group { ratios.push(ratio) }
+  }
+
+  if ratios.size < least_trials { return none }
+  ends = sorted.quantiles(ratios, [0.05, 0.95]) else panic("the ratios are numbers")
+  Range { low: min(ends[0], 1.0), high: max(ends[1], 1.0) }
+}

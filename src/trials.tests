@@ -1,0 +1,67 @@
+import ./roads { Road, commuter, visitor }
+import ./samples { is_near, site_with, whole_year }
+
+const full_week: Weekdays = [true; 7]
+
+fn ratios_of(trials: [Trial], site: Str) -> List<F64> {
+  var ratios = List<F64>()
+  for trial in trials {
+    if trial.site == site and trial.outcome is :matched(_, ratio) { ratios.push(ratio) }
+  }
+
+  ratios
+}
+
+test "a counter is scaled by the others' factors, and never by its own" {
+  (flat, peaked) = (commuter.counter("flat"), Road { ..commuter, august: 150 }.counter("peaked"))
+  all = groups.form_groups([flat, peaked], 12)
+  trials = run(all, full_week, 12)
+
+  // Both have the same traffic outside August, so each is mistaken for the other there.
+  ordinary = peaked.annual_average / flat.annual_average
+  expect ratios_of(trials, "peaked").size == 51
+  expect is_near(ratios_of(trials, "peaked")[0], ordinary, 1e-4)
+  expect is_near(ratios_of(trials, "flat")[0], 1.0 / ordinary, 1e-4)
+
+  // Each has four weeks in August, which are just under 5% of the trials, and one that's partly so.
+  expect is_near(ratios_of(trials, "peaked").sorted()[0], ordinary / 1.5, 1e-4)
+  expect is_near(ratios_of(trials, "flat").sorted()[50], 1.5 / ordinary, 1e-4)
+  expect range_for(trials, all, 0) is some(range)
+    and 0.9 < range.low < 1.0 / ordinary
+    and ordinary < range.high < 1.1
+}
+
+test "a group of one has no range, and its counter can't match itself" {
+  all = groups.form_groups([commuter.counter("a"), commuter.counter("b"), visitor.counter("c")], 12)
+  trials = run(all, full_week, 12)
+  expect trials.count(trial => trial.site == "c" and trial.outcome is :unmatched) == 51
+  expect range_for(trials, all, 0) is some(range) and 0.999 < range.low and range.high < 1.001
+  expect range_for(trials, all, 1) is none
+  expect run(all[1..], full_week, 12).is_empty()
+}
+
+test "a trial counts toward the group that it was assigned to" {
+  all = groups.form_groups([visitor.counter("a"), commuter.counter("b"), commuter.counter("c")], 12)
+  expect run(all, full_week, 100).all(trial => trial.outcome is :matched(1, _))
+}
+
+test "a pretended count has just the given weekdays, and all of them" {
+  site = site_with("a", whole_year(), (date, _) => if date.day_of_year() == 6 { 0 } else { 50 })
+  counts =
+    brief_counts(counters.measure(site, 2026), [true, true, true, false, false, false, false])
+
+  // 2026 has 52 runs of Monday to Wednesday, and the counter was dead on Tuesday 6 January.
+  expect counts.size == 51
+  expect counts.all(days => days.map(day => day.date.weekday()) == [1, 2, 3])
+}
+
+test "a range runs from the 5th to the 95th percentile, and needs 20 trials" {
+  all = groups.form_groups([commuter.counter("a"), commuter.counter("b")], 12)
+  trials =
+    List.filled_by(101, at => Trial { site: "a", outcome: :matched(0, 0.5 + F64(at) / 100.0) })
+  expect range_for(trials, all, 0) is some(range)
+    and is_near(range.low, 0.55, 1e-9)
+    and is_near(range.high, 1.45, 1e-9)
+  expect range_for(trials[..20], all, 0)?.high == 1.0
+  expect range_for(trials[..19], all, 0) is none
+}

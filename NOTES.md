@@ -39,3 +39,7 @@
 - All of a site's usable days in the year make one short count, even if they're months apart.
 - A count that's equally like two groups goes to the one that's listed first.
 - A day of 23 or 25 hours counts for its real total, and has the same factors as any Sunday.
+- A pretended count is one week from Monday to Sunday, cut down to the weekdays that the real count
+  has. So a count of more than a week gets the range of a week.
+- In a trial the groups stay as they are, except that the counter is taken out of its own.
+- A range needs 20 trials that were assigned to its group, and is stretched to hold the estimate.

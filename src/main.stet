@@ -23,6 +23,7 @@ type Command =
   | estimate(permanent: cli.File, short: Files, Estimating)  // scale each short count to a year
   | groups(permanent: cli.File, Grouping)  // list each permanent counter's group and AADT
   | factors(permanent: cli.File, Grouping)  // list each group's weekday and month factors
+  | errors(permanent: cli.File, Grouping)  // show how well one week predicts a permanent counter
   | days(files: Files)  // list each day's total, or why the day can't be used
 
 data Grouping {
@@ -101,6 +102,8 @@ fn run(command: Command) -> Sheet {
       reports.group_sheet(year, all)
     }
     :factors(permanent, options) => reports.factor_sheet(read_groups(permanent, options).1)
+    :errors(permanent, options) =>
+      reports.error_sheet(read_groups(permanent, options).1, options.tolerance)
     :days(files) => reports.day_sheet(read_sites(files))
   }
 }

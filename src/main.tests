@@ -117,17 +117,31 @@ test "estimate gives a figure only to a count that matches a group" with scenari
     )
     expect run_command("estimate permanent.csv short.csv --csv") == CommandResult {
       stdout: """
-        site,year,days,left out,group,difference,aadt,note
-        Beach,2026,7,0,summer visitor,0.0%,2647,
-        Dead,2026,0,7,,,,under 3 usable days in 2026
-        Docks,2026,7,0,unmatched,77.6%,,resembles no group
-        School,2026,3,4,commuter,0.0%,2063,
+        site,year,days,left out,group,difference,aadt,low,high,note
+        Beach,2026,7,0,summer visitor,0.0%,2647,,,no range: one counter in group
+        Dead,2026,0,7,,,,,,under 3 usable days in 2026
+        Docks,2026,7,0,unmatched,77.6%,,,,resembles no group
+        School,2026,3,4,commuter,0.0%,2063,2029,2099,
 
         """,
     }
 
     later = run_command("estimate permanent.csv short.csv --csv --counted 2027").stdout
-    expect later.contains("Beach,2027,0,7,,,,under 3 usable days in 2027\n")
+    expect later.contains("Beach,2027,0,7,,,,,,under 3 usable days in 2027\n")
     expect later.contains("School,2027,4,3,commuter,0.0%,2063,")
+  })
+}
+
+test "errors shows how the pretended counts fared" with scenarios {
+  with_tool(() => {
+    write_permanent()
+    expect run_command("errors permanent.csv") == CommandResult {
+      stdout: """
+        group           counters  weeks  own group  other group  unmatched    low   high  note
+        commuter               2    102        102            0          0  -1.8%  +1.8%
+        summer visitor         1     51          0            0         51                no range: one counter in group
+
+        """,
+    }
   })
 }

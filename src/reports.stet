@@ -7,6 +7,7 @@ import ./expansion
 import ./groups { Group }
 import ./shape { Difference }
 import ./sheet { Sheet, numbers, words }
+import ./trials { Trial, Weekdays }
 
 const weekday_names: [Str; 7] = [
   "Monday", "Tuesday", "Wednesday", "Thursday", "Friday", "Saturday", "Sunday",
@@ -75,33 +76,69 @@ pub fn factor_sheet(groups: [Group]) -> Sheet {
 
 pub fn estimate_sheet(sites: [Site], year: Year, groups: [Group], tolerance: Difference) -> Sheet {
   patterns = groups.map(group => group.pattern)
-  var rows = List<List<Text>>()
+  var rows = List<List<Text>>(), known_trials = Map<Weekdays, List<Trial>>()
   for site in sites {
     usable = site.days_in(year)
     unused = site.days.size + site.left_out.size - usable.size
     cells: List<Text> = match expansion.expand(usable, patterns, tolerance) {
-      :too_few_days => ["", "", "", "under {expansion.least_days} usable days in {year}"]
-      :unmatched(nearest) => ["unmatched", "{nearest}%", "", "resembles no group"]
-      :matched(group, difference, annual_average) => [
-        groups[group].name,
-        "{difference}%",
-        annual_average.to_fixed(0),
-        "",
-      ]
+      :too_few_days => ["", "", "", "", "", "under {expansion.least_days} usable days in {year}"]
+      :unmatched(nearest) => ["unmatched", "{nearest}%", "", "", "", "resembles no group"]
+      :matched(group, difference, aadt) => {
+        weekdays = trials.weekdays_of(usable)
+        tried =
+          known_trials.get_or_insert_by(weekdays, () => trials.run(groups, weekdays, tolerance))
+        range: List<Text> = if trials.range_for(tried, groups, group) is some(found) {
+          [(aadt * found.low).to_fixed(0), (aadt * found.high).to_fixed(0), ""]
+        } else {
+          ["", "", why_no_range(groups[group])]
+        }
+
+        [groups[group].name, "{difference}%", aadt.to_fixed(0)] + range
+      }
     }
 
     rows.push([site.name, "{year}", "{usable.size}", "{unused}"] + cells)
   }
 
-  columns = [
-    words("site"),
-    numbers("year"),
-    numbers("days"),
-    numbers("left out"),
-    words("group"),
-    numbers("difference"),
-    numbers("aadt"),
-    words("note"),
-  ]
+  columns = [words("site")]
+    + ["year", "days", "left out"].map(numbers)
+    + [words("group")]
+    + ["difference", "aadt", "low", "high"].map(numbers)
+    + [words("note")]
   Sheet { columns, rows }
+}
+
+fn why_no_range(group: Group) -> Text {
+  if group.members.size == 1 {
+    "no range: one counter in group"
+  } else {
+    "no range: too few trials"
+  }
+}
+
+fn as_change(ratio: F64) -> Text {
+  percent = (ratio - 1.0) * 100.0
+  if percent.abs() < 0.05 { return "0.0%" }
+  if percent > 0.0 { "+{percent.to_fixed(1)}%" } else { "{percent.to_fixed(1)}%" }
+}
+
+pub fn error_sheet(groups: [Group], tolerance: Difference) -> Sheet {
+  tried = trials.run(groups, [true; 7], tolerance)
+  var rows = List<List<Text>>()
+  for at, group in groups {
+    own = tried.filter(trial => group.members.any(member => member.name == trial.site))
+    matched = own.count(trial => trial.outcome is :matched(found, _) and found == at)
+    unmatched = own.count(trial => trial.outcome is :unmatched)
+    sizes = [group.members.size, own.size, matched, own.size - matched - unmatched, unmatched]
+    range: List<Text> = if trials.range_for(tried, groups, at) is some(found) {
+      [as_change(found.low), as_change(found.high), ""]
+    } else {
+      ["", "", why_no_range(group)]
+    }
+
+    rows.push([group.name] + sizes.map(size => "{size}") + range)
+  }
+
+  titles = ["counters", "weeks", "own group", "other group", "unmatched", "low", "high"]
+  Sheet { columns: [words("group")] + titles.map(numbers) + [words("note")], rows }
 }

@@ -24,8 +24,11 @@ pub fn hours_in(date: Date) -> Int {
   slot_of(date, wales.start_of_day(next))
 }
 
-pub fn clock_hour(date: Date, slot: Int) -> time.Hour {
-  wales.to_local(wales.start_of_day(date) + 1h * slot).time.hour
+// The hour that the clock shows in each slot.
+pub fn clock_hours(date: Date) -> List<time.Hour> {
+  size = hours_in(date)
+  if size == 24 { return List.filled_by(24, hour => hour) }
+  List.filled_by(size, slot => wales.to_local(wales.start_of_day(date) + 1h * slot).time.hour)
 }
 
 pub fn is_weekend(date: Date) -> Bool { date.weekday() >= 6 }

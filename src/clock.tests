@@ -14,8 +14,8 @@ test "the clocks change on the last Sundays of March and October, and on no othe
 }
 
 test "the clock skips 01:00 in spring and shows it twice in autumn" {
-  expect [0, 1, 2, 22].map(slot => Int(clock_hour(date("2026-03-29"), slot))) == [0, 2, 3, 23]
-  expect [0, 1, 2, 24].map(slot => Int(clock_hour(date("2026-10-25"), slot))) == [0, 1, 1, 23]
+  expect [0, 1, 2, 22].map(slot => Int(clock_hours(date("2026-03-29"))[slot])) == [0, 2, 3, 23]
+  expect [0, 1, 2, 24].map(slot => Int(clock_hours(date("2026-10-25"))[slot])) == [0, 1, 1, 23]
 }
 
 test "a time with no offset is local" {

@@ -25,8 +25,8 @@ pub fn dates_in(year: Year) -> List<Date> {
 fn mean_hours(days: [Day]) -> [F64; 24] {
   var hours = [0.0; 24]
   for day in days {
-    for slot, count in day.counts {
-      hours[clock.clock_hour(day.date, slot)] += F64(count) / F64(days.size)
+    for slot, hour in clock.clock_hours(day.date) {
+      hours[hour] += F64(day.counts[slot]) / F64(days.size)
     }
   }
 

@@ -31,16 +31,16 @@ fn usual_count(logs: SiteLog, log: DayLog, hour: Int) -> Count? {
     if offset == 0 or clock.is_weekend(date) != clock.is_weekend(log.date) { continue }
     other = logs.get(date) else continue
     if other.total() == 0 { continue }
-    for slot, count in other.slots {
-      if count is some(vehicles) and clock.clock_hour(date, slot) == hour { counts.push(vehicles) }
+    for slot, shown in clock.clock_hours(date) {
+      if shown == hour and other.slots[slot] is some(vehicles) { counts.push(vehicles) }
     }
   }
 
   counts.sorted().get(counts.size / 2)
 }
 
-pub fn expected_count(logs: SiteLog, log: DayLog, slot: Int) -> Size {
-  hour = clock.clock_hour(log.date, slot)
+fn expected_count(logs: SiteLog, log: DayLog, slot: Int) -> Size {
+  hour = clock.clock_hours(log.date)[slot]
   period = period_of(hour)
   least = max(log.total() * period.per_thousand / 1000, period.vehicles)
   if usual_count(logs, log, hour) is some(usual) { max(usual, least) } else { least }

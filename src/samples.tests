@@ -12,8 +12,8 @@ pub fn dates(first: Str, last: Str) -> List<Date> { date(first).through(date(las
 pub fn site_with(name: Str, counted: [Date], traffic: fn(Date, Int) -> Int?) -> Site {
   var all = Readings.new()
   for day in counted {
-    for slot in 0..clock.hours_in(day) {
-      count = traffic(day, clock.clock_hour(day, slot))
+    for slot, hour in clock.clock_hours(day) {
+      count = traffic(day, hour)
       all.add(name, clock.Stamp { date: day, position: :slot(slot) }, count)
     }
   }
@@ -25,8 +25,7 @@ pub fn site_with(name: Str, counted: [Date], traffic: fn(Date, Int) -> Int?) -> 
 pub fn rows_with(name: Str, counted: [Date], traffic: fn(Date, Int) -> Int) -> Text {
   var text = ""
   for day in counted {
-    for slot in 0..clock.hours_in(day) {
-      hour = clock.clock_hour(day, slot)
+    for hour in clock.clock_hours(day) {
       text.add("{name},{day} {hour.zero_pad(2)}:00,{traffic(day, hour)}\n")
     }
   }

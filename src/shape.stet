@@ -20,8 +20,8 @@ pub fn of_days(days: [Day]) -> Shape {
   var shape = Shape.new()
   for day in days {
     is_weekend = clock.is_weekend(day.date)
-    for slot, count in day.counts {
-      shape.add(is_weekend, clock.clock_hour(day.date, slot), F64(count))
+    for slot, hour in clock.clock_hours(day.date) {
+      shape.add(is_weekend, hour, F64(day.counts[slot]))
     }
   }
 

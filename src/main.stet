@@ -115,6 +115,10 @@ fn main() -> u8 {
   }
 
   text = if options.csv { results.as_csv() } else { results.aligned() }
-  io.write_stdout(text) catch e { return io.report(3, "aadt: the output is incomplete: {e}") }
+  io.write_stdout(text) catch e {
+    if e.reason is :closed { return 141 }  // As other commands do after `| head`.
+    return io.report(3, "aadt: the output is incomplete: {e}")
+  }
+
   0
 }

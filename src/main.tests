@@ -1,6 +1,6 @@
 // These tests run the real main on a simulated machine.
 import time
-import server/scenarios { CommandResult, run_command, write_file }
+import server/scenarios { CommandResult, run_command, start_command, write_file }
 import ./roads { Road, commuter, visitor }
 import ./samples { dates, header, rows_with, whole_year }
 
@@ -143,5 +143,14 @@ test "errors shows how the pretended counts fared" with scenarios {
 
         """,
     }
+  })
+}
+
+test "a reader that goes away ends the command with 141" with scenarios {
+  with_tool(() => {
+    write_file("empty.csv", header)
+    process = start_command("days empty.csv")
+    process.close_output()
+    expect process.wait_for_exit(1m) == 141
   })
 }

@@ -1,6 +1,5 @@
 // A permanent counter's annual average and pattern.
 
-import arrays
 import time { Date }
 import ./clock { Year }
 import ./days { Day, Site }
@@ -49,7 +48,11 @@ pub fn measure(site: Site, year: Year) -> Counter {
 
   dates = dates_in(year)
   annual_average = dates.sum(date => means[kind_of(date)].sum()) / F64(dates.size)
-  levels = means.map(hours => arrays.map(hours, vehicles => vehicles / annual_average))
+  var levels = means
+  for edit hours in levels {
+    for edit level in hours { level /= annual_average }
+  }
+
   Counter { name: site.name, days, annual_average, pattern: Pattern(levels) }
 }
 

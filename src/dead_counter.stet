@@ -19,7 +19,7 @@ table Period | per_thousand: Int | vehicles: Int {
 
 table period_of(hour: Int) -> Period {
   7..=18       => :daytime
-  6 or 19..=21 => :twilight
+  6 or 19..=22 => :twilight
   else         => :night
 }
 

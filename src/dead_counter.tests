@@ -44,6 +44,10 @@ test "a counter that fails at the same time every day is dead every day" {
   expect dead_days((_, hour) => if hour >= 14 { 0 } else { lane(hour) }).size == 7
 }
 
+test "a road with a thousand vehicles a day isn't empty from 22:00 to 06:00 every night" {
+  expect dead_days((_, hour) => if hour is 6..=21 { 63 } else { 0 }).size == 7
+}
+
 test "dead days don't lower what's expected of the others" {
   expect dead_days((on, hour) => if on.day <= 6 or (on.day == 8 and hour == 3) { 0 } else { 20 })
     == [4, 5, 6, 8]

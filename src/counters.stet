@@ -35,6 +35,8 @@ fn mean_hours(days: [Day]) -> [F64; 24] {
 // Each date in the year stands for the mean of its kind of day. With no days missing that gives the
 // plain average, and a missing day is made up by days like it.
 pub fn measure(site: Site, year: Year) -> Counter {
+  claim succeeds
+    == every kind in 0..kinds_of_day { site.days_in(year).any(day => kind_of(day.date) == kind) }
   claim if succeeds { result.days == site.days_in(year) }
 
   days = site.days_in(year)

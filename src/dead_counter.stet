@@ -102,7 +102,7 @@ fn has_dead_run(hours: [Size?], before: Size, after: Size) -> Bool {
 
 // Whether the counter was dead for any part of this day.
 pub fn was_dead(logs: SiteLog, log: DayLog) -> Bool {
-  claim if log.total() == 0 { result }
+  claim if log.total() == 0 { result } else if log.slots.all(count => count != 0) { not result }
   claim if not result {
     every from in 0..log.slots.size {
       every to in from..=log.slots.size {

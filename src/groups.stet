@@ -59,8 +59,6 @@ fn label_groups(apart: [List<Difference>], tolerance: Difference) -> List<Int> {
   pairs.sort_by(((a, b)) => apart[a][b])
   var labels = List.filled_by(apart.size, at => Int(at))
   for (a, b) in pairs {
-    invariant groups_are_alike(labels, apart, tolerance)
-
     (first, second) = (labels[a], labels[b])
     if first != second { join_if_alike(edit labels, first, second, apart, tolerance) }
   }

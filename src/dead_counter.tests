@@ -1,6 +1,6 @@
 import random
 import time { Date }
-import ./samples { date, dates, site_with }
+import ./samples { date, dates, readings_with, site_with }
 
 // The days of the month that are judged dead, in the week from Monday 4 May.
 fn dead_days(traffic: fn(Date, Int) -> Int) -> List<Int> {
@@ -38,6 +38,20 @@ test "a run of zeros spoils both days when it crosses midnight" {
   expect dead_days((on, _) => if on.day == 6 { 0 } else { 5 }) == [6]
 }
 
+test "zeros on both sides of midnight are added up, and only if they meet there" {
+  // The counter reads zero in these hours, which are counted from the start of the 5th.
+  (zeros, dead): (List<Int>, List<Int>) = each(
+    ([23, 24], [5, 6]),
+    ([23], []),
+    ([24], []),
+    ([22, 24], []),
+    ([23, 25], []),
+    ([0, 24], []),
+    ([23, 47], []),
+  )
+  expect dead_days((on, hour) => if zeros.has((on.day - 5) * 24 + hour) { 0 } else { 5 }) == dead
+}
+
 test "a counter that fails at the same time every day is dead every day" {
   expect dead_days((_, hour) => if hour is 7..=18 { 300 } else { 0 }).size == 7
   expect dead_days((_, hour) => if hour == 12 { 0 } else { 30 }).size == 7
@@ -46,6 +60,11 @@ test "a counter that fails at the same time every day is dead every day" {
 
 test "a road with a thousand vehicles a day isn't empty from 22:00 to 06:00 every night" {
   expect dead_days((_, hour) => if hour is 6..=21 { 63 } else { 0 }).size == 7
+}
+
+// This is the limit that README.md warns of. If it moves, so should the warning.
+test "a quieter road that reads zero from 22:00 to 06:00 every night passes as empty" {
+  expect dead_days((_, hour) => if hour is 6..=21 { 62 } else { 0 }).is_empty()
 }
 
 test "dead days don't lower what's expected of the others" {
@@ -71,4 +90,45 @@ test "chance alone seldom makes a lane look dead" {
   })
 
   expect site.left_out.size <= 3
+}
+
+// What's expected in one slot of a day, at a site that counted these dates.
+fn expected_at(day: Str, slot: Int, counted: [Date], traffic: fn(Date, Int) -> Int?) -> Int {
+  logs = readings_with("a", counted, traffic).sites["a"]
+  expected_count(logs, logs[date(day)], slot)
+}
+
+test "an hour is judged by days that are up to 14 days away, and no more" {
+  (other, expected) =
+    each(("2026-05-05", 0), ("2026-05-06", 30), ("2026-06-03", 30), ("2026-06-04", 0))
+  counted = [date("2026-05-20"), date(other)]
+  expect expected_at("2026-05-20", 3, counted, (_, _) => 30) == expected
+}
+
+test "an hour's usual count is the median of the other days, or the higher of the middle two" {
+  (at_three, expected): (List<Int?>, Int) =
+    each(([0, 90, 7, 20], 20), ([0, 20, 90, 7, 30], 30), ([0, 7, none, none, 20], 20))
+  counted = dates("2026-05-04", "2026-05-08")[..at_three.size]
+  found = expected_at("2026-05-04", 3, counted, (on, hour) => {
+    if hour == 3 { at_three[on.day - 4] } else { 5 }
+  })
+
+  expect found == expected
+}
+
+test "with no day to compare, an hour is expected to carry a share of its day" {
+  only = [date("2026-05-04")]
+  busy = List.filled_by(24, slot => expected_at("2026-05-04", slot, only, (_, _) => 416))
+  quiet = List.filled_by(24, slot => expected_at("2026-05-04", slot, only, (_, _) => 1))
+
+  // The busy day has 9,984 vehicles, and each share is rounded down.
+  expect busy == List.filled(6, 9) + [49] + List.filled(12, 199) + List.filled(4, 49) + [9]
+  expect quiet == List.filled(7, 0) + List.filled(12, 2) + List.filled(5, 0)
+}
+
+test "when the clocks change, hours are compared by what the clock shows" {
+  (saturday, sunday, eight) = each(("2026-03-28", "2026-03-29", 7), ("2026-10-24", "2026-10-25", 9))
+  weekend = dates(saturday, sunday)
+  expect expected_at(sunday, eight, weekend, (_, hour) => 100 + hour) == 108
+  expect expected_at(saturday, 8, weekend, (_, hour) => 100 + hour) == 108
 }

@@ -8,8 +8,8 @@ pub fn date(text: Str) -> Date { Date.parse(text) else panic("a test's date is v
 
 pub fn dates(first: Str, last: Str) -> List<Date> { date(first).through(date(last)) }
 
-// A site whose counter gave `traffic(date, clock hour)` for each hour of these dates.
-pub fn site_with(name: Str, counted: [Date], traffic: fn(Date, Int) -> Int?) -> Site {
+// The readings of a counter that gave `traffic(date, clock hour)` for each hour of these dates.
+pub fn readings_with(name: Str, counted: [Date], traffic: fn(Date, Int) -> Int?) -> Readings {
   var all = Readings.new()
   for day in counted {
     for slot, hour in clock.clock_hours(day) {
@@ -18,7 +18,12 @@ pub fn site_with(name: Str, counted: [Date], traffic: fn(Date, Int) -> Int?) -> 
     }
   }
 
-  days.screen(all)[0]
+  all
+}
+
+// The same, once its days have been judged.
+pub fn site_with(name: Str, counted: [Date], traffic: fn(Date, Int) -> Int?) -> Site {
+  days.screen(readings_with(name, counted, traffic))[0]
 }
 
 // The same as rows of a file.

@@ -1,0 +1,90 @@
+// Compares the days that are judged dead with a plain reading of the rules in NOTES.md. The model
+// lays all of a site's hours end to end, so midnight is nothing special to it. It shares no code
+// with dead_counter.stet, and must stay that way.
+import random
+import time { Date }
+import ./clock
+import ./dead_counter
+import ./samples { date, readings_with }
+
+data Hour { date: Date, shown: Int, count: Int? }
+
+fn vehicles_in(hours: [Hour]) -> Int { hours.sum(hour => hour.count else 0) }
+
+fn is_comparable(first: Date, second: Date) -> Bool {
+  1 <= (first.day_number() - second.day_number()).abs() <= 14
+    and (first.weekday() <= 5) == (second.weekday() <= 5)
+}
+
+fn expected_in(hour: Hour, by_day: Map<Date, List<Hour>>) -> Int {
+  var others = List<Int>()
+  for day, hours in by_day {
+    if is_comparable(day, hour.date) and vehicles_in(hours) > 0 {
+      others += hours.filter(other => other.shown == hour.shown).filter_map(other => other.count)
+    }
+  }
+
+  total = vehicles_in(by_day[hour.date])
+  least = match hour.shown {
+    7..=18 => max(total / 50, 2)
+    6 | 19..=22 => total / 200
+    else => total / 1000
+  }
+
+  if others.is_empty() { least } else { max(least, others.sorted()[others.size / 2]) }
+}
+
+fn dead_dates(hours: [Hour]) -> Set<Date> {
+  by_day = hours.group_by(hour => hour.date)
+  var dead = Set<Date>()
+  for run in hours.split_where(hour => hour.count != 0) {
+    if run.sum(hour => expected_in(hour, by_day)) >= 10 { dead.extend(run.map(hour => hour.date)) }
+  }
+
+  dead
+}
+
+// Up to five weeks of a road of any size, with outages and blanks. A fault often starts in the
+// evening, and the quieter roads miss about ten vehicles in one, which is where a slip would show.
+fn made_up_hours(edit rng: random.Rng) -> List<Hour> {
+  start = date(["2026-03-14", "2026-10-10", "2026-12-20"][rng.below(3)])
+  peak = [2, 5, 12, 40, 150][rng.below(5)]
+  var hours = List<Hour>()
+  for day in start.through(start.plus_days(rng.below(35)) else panic("it's in 2026 or 2027")) {
+    for shown in clock.clock_hours(day) {
+      count = rng.below(if 7 <= shown <= 20 { 2 * peak } else { min(peak, 8) })
+      hours.push(Hour { date: day, shown, count })
+    }
+  }
+
+  for _ in 0..hours.size / 48 {
+    from = if rng.chance(0.5) {
+      rng.below(hours.size)
+    } else {
+      rng.below(hours.size / 24) * 24 + 21
+    }
+
+    size = 1 + rng.below(if rng.chance(0.2) { 60 } else { 6 })
+    reading: Int? = if rng.chance(0.2) { none } else { 0 }
+    for edit hour in hours[from..min(from + size, hours.size)] { hour.count = reading }
+  }
+
+  hours
+}
+
+test "a complete day is dead exactly when the plain model says so" (seed: u64) {
+  var rng = random.new(seed), next = 0
+  hours = made_up_hours(edit rng)
+  readings = readings_with("a", Set.of(hours.map(hour => hour.date)).keys(), (_, _) => {
+    next += 1
+    hours[next - 1].count
+  })
+
+  logs = readings.sites["a"]
+  dead = dead_dates(hours)
+  for day, log in logs {
+    if log.slots.all(count => count is not none) {
+      expect (day, dead_counter.was_dead(logs, log)) == (day, dead.has(day))
+    }
+  }
+}

@@ -2,6 +2,7 @@
 // hour on a main road is a fault. So a run of zeros is judged by the traffic that it should have
 // seen.
 
+import time { Date }
 import ./clock
 import ./readings { Count, DayLog, SiteLog }
 
@@ -22,6 +23,8 @@ table period_of(hour: Int) -> Period {
   6 or 19..=22 => :twilight
   else         => :night
 }
+
+spec fn days_between(from: Date, to: Date) -> Int { to.day_number() - from.day_number() }
 
 // The median for this hour on the site's other working days or weekend days nearby.
 fn usual_count(logs: SiteLog, log: DayLog, hour: Int) -> Count? {
@@ -48,20 +51,24 @@ fn expected_count(logs: SiteLog, log: DayLog, slot: Int) -> Size {
 
 // For each hour that reads zero, the vehicles that were expected in it. Other hours have none.
 fn silences(logs: SiteLog, log: DayLog) -> List<Size?> {
+  claim result.size == log.slots.size
+  claim every slot, hour in result { (hour is not none) == (log.slots[slot] == 0) }
+  claim every slot, hour in result { hour is none or hour == expected_count(logs, log, slot) }
+
   List.filled_by(log.slots.size, slot => {
     if log.slots[slot] == 0 { expected_count(logs, log, slot) } else { none }
   })
 }
 
 fn silences_on(logs: SiteLog, log: DayLog, days_later: Int) -> List<Size?> {
+  claim every date, other in logs {
+    if days_between(log.date, date) == days_later { result == silences(logs, other) }
+  }
+
+  claim result.is_empty() or any date, _ in logs { days_between(log.date, date) == days_later }
+
   date = log.date.plus_days(days_later) else panic("a counted day has days around it")
   if logs.get(date) is some(other) { silences(logs, other) } else { [] }
-}
-
-fn missed_at_start(hours: [Size?]) -> Size {
-  var missed = 0
-  for hour in hours { missed += hour else break }
-  missed
 }
 
 spec fn is_run(hours: [Size?], from: Int, to: Int) -> Bool {
@@ -70,31 +77,39 @@ spec fn is_run(hours: [Size?], from: Int, to: Int) -> Bool {
 
 spec fn missed_in(hours: [Size?]) -> Int { hours.sum(hour => Int(hour else 0)) }
 
-// `before` and `after` are the vehicles missed by zeros that reach this day's two midnights.
-fn has_dead_run(hours: [Size?], before: Size, after: Size) -> Bool {
-  claim if not result {
-    every from in 0..hours.size {
-      every to in 0..=hours.size {
-        if is_run(hours, from, to) { missed_in(hours[from..to]) < 10 }
-      }
+// Whether a run of zeros that missed ten vehicles has one of the hours in `start..end`.
+spec fn touches_dead_run(hours: [Size?], start: Int, end: Int) -> Bool {
+  any from in 0..end {
+    any to in start + 1..=hours.size {
+      is_run(hours, from, to) and missed_in(hours[from..to]) >= 10
     }
   }
+}
 
-  var missed = before
+// The day that's being judged is `hours[start..end]`, and the days around it fill the rest.
+fn has_dead_run(hours: [Size?], start: Int, end: Int) -> Bool {
+  claim result == touches_dead_run(hours, start, end)
+
+  var from = 0, missed = 0
   for at, hour in hours {
-    invariant every from in 0..at {
-      if is_run(hours, from, at) { missed_in(hours[from..at]) <= missed }
-    }
-
-    invariant every from in 0..at {
-      every to in 0..=at {
-        if is_run(hours, from, to) { missed_in(hours[from..to]) < 10 }
+    invariant 0 <= from <= at and (from == 0 or hours[from - 1] is none)
+    invariant every zero in from..at { hours[zero] is not none }
+    invariant missed == missed_in(hours[from..at])
+    invariant every first in 0..end {
+      every to in start + 1..=at {
+        if is_run(hours, first, to) { missed_in(hours[first..to]) < 10 }
       }
     }
 
-    missed = if hour is some(expected) { missed + expected } else { 0 }
-    if missed >= too_many_to_miss { return true }
-    if hour is not none and at == hours.size - 1 { return missed + after >= too_many_to_miss }
+    if hour is some(expected) {
+      missed += expected
+      prove is_run(hours, from, at + 1) and missed == missed_in(hours[from..at + 1])
+      prove every first in from..=at { missed_in(hours[first..at + 1]) <= missed }
+      if missed >= too_many_to_miss and from < end and at >= start { return true }
+    } else {
+      from = at + 1
+      missed = 0
+    }
   }
 
   false
@@ -113,9 +128,28 @@ pub fn was_dead(logs: SiteLog, log: DayLog) -> Bool {
     }
   }
 
+  // In the cases that the first claim leaves open, the runs of zeros decide it.
+  claim if log.total() > 0 and not log.slots.all(count => count != 0) {
+    before = silences_on(logs, log, -1)
+    three_days = before + silences(logs, log) + silences_on(logs, log, 1)
+    result == touches_dead_run(three_days, before.size, before.size + log.slots.size)
+  }
+
   if log.total() == 0 { return true }
   if log.slots.all(count => count != 0) { return false }
-  before = missed_at_start(silences_on(logs, log, -1).reversed())
-  after = missed_at_start(silences_on(logs, log, 1))
-  has_dead_run(silences(logs, log), before, after)
+  var hours = silences_on(logs, log, -1)
+  start = hours.size
+  hours += silences(logs, log) + silences_on(logs, log, 1)
+  spec today = silences(logs, log)
+  prove every from in 0..today.size {
+    every to in from..=today.size { today[from..to] == hours[start + from..start + to] }
+  }
+
+  prove every from in 0..today.size {
+    every to in from + 1..=today.size {
+      if log.slots[from..to].all(count => count == 0) { is_run(hours, start + from, start + to) }
+    }
+  }
+
+  has_dead_run(hours, start, start + log.slots.size)
 }

@@ -26,27 +26,72 @@ table period_of(hour: Int) -> Period {
 
 spec fn days_between(from: Date, to: Date) -> Int { to.day_number() - from.day_number() }
 
-// The median for this hour on the site's other working days or weekend days nearby.
-fn usual_count(logs: SiteLog, log: DayLog, hour: Int) -> Count? {
+// Whether the counts on `date` show what's usual on `day`.
+spec fn is_comparable(logs: SiteLog, day: Date, date: Date) -> Bool {
+  1 <= days_between(day, date).abs() <= 14
+    and (time.weekday_of(day) <= 5) == (time.weekday_of(date) <= 5)
+    and logs.get(date) is some(other)
+    and other.slots.sum(slot => Int(slot else 0)) > 0
+}
+
+// The day's counts for this hour of the clock, which it may show twice or not at all.
+fn counts_at(log: DayLog, hour: Int) -> List<Count> {
+  claim result
+    == range_list(0, log.slots.size)
+      .filter(slot => clock.clock_hours(log.date)[slot] == hour)
+      .filter_map(slot => log.slots[slot])
+
   var counts = List<Count>()
-  for offset in -nearby_days..=nearby_days {
+  for slot, shown in clock.clock_hours(log.date) {
+    if shown == hour and log.slots[slot] is some(vehicles) { counts.push(vehicles) }
+  }
+
+  counts
+}
+
+// The counts for this hour on the site's other working days or weekend days nearby.
+fn nearby_counts(logs: SiteLog, log: DayLog, hour: Int) -> List<Count> {
+  claim result == range_list(-14, 15).flat_map(offset => {
+    date = time.date_of_epoch_day(time.epoch_day(log.date) + offset)
+    if is_comparable(logs, log.date, date) { counts_at(logs[date], hour) } else { [] }
+  })
+
+  var counts = List<Count>()
+  for offset in -nearby_days..nearby_days + 1 {
     date = log.date.plus_days(offset) else panic("a counted day has days around it")
     if offset == 0 or clock.is_weekend(date) != clock.is_weekend(log.date) { continue }
     other = logs.get(date) else continue
-    if other.total() == 0 { continue }
-    for slot, shown in clock.clock_hours(date) {
-      if shown == hour and other.slots[slot] is some(vehicles) { counts.push(vehicles) }
-    }
+    if other.total() > 0 { counts += counts_at(other, hour) }
+  }
+
+  counts
+}
+
+fn median(counts: [Count]) -> Count? {
+  claim (result is none) == counts.is_empty()
+  claim if result is some(middle) {
+    2 * counts.count(count => count < middle) <= counts.size
+      and 2 * counts.count(count => count > middle) < counts.size
   }
 
   counts.sorted().get(counts.size / 2)
 }
 
+spec fn least_expected(hour: Int, day_total: Int) -> Int {
+  if 7 <= hour < 19 { return max(day_total / 50, 2) }
+  if 6 <= hour < 23 { day_total / 200 } else { day_total / 1000 }
+}
+
 fn expected_count(logs: SiteLog, log: DayLog, slot: Int) -> Size {
+  claim {
+    hour = clock.clock_hours(log.date)[slot]
+    result == max(least_expected(hour, log.total()), median(nearby_counts(logs, log, hour)) else 0)
+  }
+
   hour = clock.clock_hours(log.date)[slot]
   period = period_of(hour)
   least = max(log.total() * period.per_thousand / 1000, period.vehicles)
-  if usual_count(logs, log, hour) is some(usual) { max(usual, least) } else { least }
+  if median(nearby_counts(logs, log, hour)) is some(usual) { max(usual, least) } else { least }
 }
 
 // For each hour that reads zero, the vehicles that were expected in it. Other hours have none.

@@ -20,7 +20,7 @@ pub fn difference(days: [Day], candidate: Pattern) -> Difference {
 }
 
 // Dividing one sum by another keeps a day with little traffic from swaying the result.
-fn scale(days: [Day], by_pattern: Pattern) -> F64 {
+pub fn scale(days: [Day], by_pattern: Pattern) -> F64 {
   F64(days.sum(day => day.total())) / days.sum(day => by_pattern.factor(day.date))
 }
 

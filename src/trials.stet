@@ -34,6 +34,16 @@ fn members_except(group: Group, site: Str) -> List<Counter> {
 
 // The group's pattern if this counter had never been there, or none if it's the only member.
 fn pattern_without(group: Group, site: Str) -> Pattern? {
+  claim (result is none) == group.members.all(member => member.name == site)
+  claim if result is some(found) {
+    identical(
+      found,
+      pattern.mean(
+        group.members.filter(member => member.name != site).map(member => member.pattern)
+      ),
+    )
+  }
+
   others = members_except(group, site)
   if others.is_empty() { none } else { pattern.mean(others.map(member => member.pattern)) }
 }
@@ -48,6 +58,23 @@ fn brief_counts(counter: Counter, weekdays: Weekdays) -> List<List<Day>> {
   weeks.values().filter(week => weekdays_of(week) == weekdays)
 }
 
+// Whether this is what one of the counter's weeks gives, when it's scaled by the rest of a group.
+spec fn is_scaled_by_others(
+  trial: Trial,
+  counter: Counter,
+  all: [Group],
+  weekdays: Weekdays,
+) -> Bool {
+  trial.site == counter.name
+    and if trial.outcome is :matched(group, ratio) {
+      group < all.size
+        and pattern_without(all[group], counter.name) is some(others)
+        and any days in brief_counts(counter, weekdays) {
+          identical(ratio, counter.annual_average / expansion.scale(days, others))
+        }
+    }
+}
+
 // Each pretended count has to find its own group, as a real one does, so the errors include those
 // from choosing the wrong group.
 fn try_counter(
@@ -56,14 +83,33 @@ fn try_counter(
   weekdays: Weekdays,
   tolerance: Difference,
 ) -> List<Trial> {
+  claim every trial in result { is_scaled_by_others(trial, counter, all, weekdays) }
+
+  // Its own pattern has no part in choosing the group either.
+  claim before expansion.expand(_, offered, allowed) {
+    allowed == tolerance and every candidate in offered {
+      any group in all {
+        identical(pattern_without(group, counter.name), some(candidate))
+      }
+    }
+  }
+
   var patterns = List<Pattern>(), positions = List<Size>()
   for at, group in all {
+    invariant patterns.size == positions.size
+    invariant every i, position in positions {
+      position < all.size
+        and identical(pattern_without(all[position], counter.name), some(patterns[i]))
+    }
+
     patterns.push(pattern_without(group, counter.name) else continue)
     positions.push(at)
   }
 
   var trials = List<Trial>()
   for days in brief_counts(counter, weekdays) {
+    invariant every trial in trials { is_scaled_by_others(trial, counter, all, weekdays) }
+
     outcome: Outcome = match expansion.expand(days, patterns, tolerance) {
       :too_few_days => continue
       :unmatched(_) => :unmatched
@@ -77,6 +123,12 @@ fn try_counter(
 }
 
 pub fn run(all: [Group], weekdays: Weekdays, tolerance: Difference) -> List<Trial> {
+  claim every trial in result {
+    any group in all {
+      any counter in group.members { is_scaled_by_others(trial, counter, all, weekdays) }
+    }
+  }
+
   // A lone counter has no other to be scaled by.
   if all.sum(group => group.members.size) < 2 { return [] }
   all.flat_map(

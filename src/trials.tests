@@ -1,5 +1,5 @@
 import ./roads { Road, commuter, visitor }
-import ./samples { is_near, site_with, whole_year }
+import ./samples { dates, is_near, site_with, whole_year }
 
 const full_week: Weekdays = [true; 7]
 
@@ -31,6 +31,19 @@ test "a counter is scaled by the others' factors, and never by its own" {
     and ordinary < range.high < 1.1
 }
 
+test "in a group of three, a counter is scaled by the mean of the other two" {
+  members = [100, 120, 170].map(august => Road { ..commuter, august }.counter("{august}"))
+  trials = run(groups.form_groups(members, 12), full_week, 12)
+
+  // Outside August all three have the same traffic, so each one's factor is in inverse proportion
+  // to its average.
+  for tried in members {
+    others = members.filter(other => other.name != tried.name)
+    expected = others.sum(other => tried.annual_average / other.annual_average) / 2.0
+    expect is_near(ratios_of(trials, tried.name)[0], expected, 1e-4)
+  }
+}
+
 test "a group of one has no range, and its counter can't match itself" {
   all = groups.form_groups([commuter.counter("a"), commuter.counter("b"), visitor.counter("c")], 12)
   trials = run(all, full_week, 12)
@@ -53,6 +66,12 @@ test "a pretended count has just the given weekdays, and all of them" {
   // 2026 has 52 runs of Monday to Wednesday, and the counter was dead on Tuesday 6 January.
   expect counts.size == 51
   expect counts.all(days => days.map(day => day.date.weekday()) == [1, 2, 3])
+}
+
+test "a pretended week runs from Monday to Sunday" {
+  weeks = brief_counts(commuter.counter("a"), full_week)
+  expect weeks.flat_map(days => days.map(day => day.date)) == dates("2026-01-05", "2026-12-27")
+  expect weeks.all(days => days.size == 7)
 }
 
 test "a range runs from the 5th to the 95th percentile, and needs 20 trials" {

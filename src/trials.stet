@@ -139,8 +139,23 @@ pub fn run(all: [Group], weekdays: Weekdays, tolerance: Difference) -> List<Tria
 // Multiples of an estimate. The estimate itself is always inside its range.
 pub data Range { low: F64, high: F64 } where low <= 1.0 <= high
 
+spec fn assigned_ratios(trials: [Trial], group: Size) -> [F64] {
+  trials.filter_map(trial => match trial.outcome {
+    :matched(found, ratio) => if found == group { some(ratio) } else { none }
+    :unmatched => none
+  })
+}
+
 // The range that held the truth in 9 of 10 trials that were assigned to this group.
 pub fn range_for(trials: [Trial], all: [Group], group: Size) -> Range? {
+  claim (result is none)
+    == (all[group].members.size < 2 or assigned_ratios(trials, group).size < 20)
+  claim if result is some(range) {
+    sorted.quantiles(assigned_ratios(trials, group), [0.05, 0.95]) is some(ends)
+      and identical(range.low, min(ends[0], 1.0))
+      and identical(range.high, max(ends[1], 1.0))
+  }
+
   // Without a second member, all that could be tried on a group is roads that aren't like it.
   if all[group].members.size < 2 { return none }
   var ratios = List<F64>()

@@ -84,3 +84,17 @@ test "a range runs from the 5th to the 95th percentile, and needs 20 trials" {
   expect range_for(trials[..20], all, 0)?.high == 1.0
   expect range_for(trials[..19], all, 0) is none
 }
+
+test "a group's range has only the errors of trials that were assigned to it" {
+  roads = [commuter, commuter, visitor, visitor, Road { use: :night_freight }]
+  all = groups.form_groups(List.filled_by(5, at => roads[at].counter("{at}")), 12)
+  outcomes: List<Outcome> = [:matched(0, 0.8), :matched(1, 1.3), :matched(2, 0.5), :unmatched]
+  trials = List.filled_by(80, at => Trial { site: "0", outcome: outcomes[at % 4] })
+  expect range_for(trials, all, 0) == Range { low: 0.8, high: 1.0 }
+  expect range_for(trials, all, 1) == Range { low: 1.0, high: 1.3 }
+
+  // Other groups' trials don't make up its 20, and other groups' roads don't give a lone counter a
+  // range.
+  expect range_for(trials[..76], all, each(0, 1)) is none
+  expect range_for(trials, all, 2) is none
+}

@@ -6,6 +6,7 @@ import system
 import ./clock { Year }
 import ./counters { Counter }
 import ./days { Site }
+import ./expansion
 import ./groups { Group }
 import ./readings { Readings }
 import ./reports
@@ -90,7 +91,19 @@ fn read_groups(file: cli.File, options: Grouping) -> (Year, List<Group>) {
   (year, groups.form_groups(measured, options.tolerance))
 }
 
+spec fn chosen_tolerance(command: Command) -> Difference? {
+  match command {
+    :estimate(_, _, options) => options.tolerance
+    :groups(_, options) | :factors(_, options) | :errors(_, options) => options.tolerance
+    :days(_) => none
+  }
+}
+
 fn run(command: Command) -> Sheet {
+  // The user's tolerance is the only one, for groups, short counts and trials alike.
+  claim before groups.form_groups(_, used) { chosen_tolerance(command) == used }
+  claim before expansion.expand(_, _, used) { chosen_tolerance(command) == used }
+
   match command {
     :estimate(permanent, short, options) => {
       tolerance = options.tolerance

@@ -146,6 +146,78 @@ test "errors shows how the pretended counts fared" with scenarios {
   })
 }
 
+// The rows that a command prints as CSV, without the titles.
+fn rows_from(arguments: Str) -> List<Text> {
+  ran = run_command("{arguments} --csv")
+  expect ran.exit_code == 0
+  ran.stdout.lines()[1..].map(line => "{line}")
+}
+
+test "a short count matches up to the tolerance, which is 12% unless it's given" with scenarios {
+  with_tool(() => {
+    // Against a road that's even all day, these have 12% and 12.1% of their traffic out of place.
+    week = dates("2026-05-04", "2026-05-10")
+    write_file("even.csv", header + rows_with("P", whole_year(), (_, _) => 1000))
+    write_file(
+      "a.csv",
+      header + rows_with("A", week, (_, hour) => if hour < 12 { 760 } else { 1240 }),
+    )
+    write_file(
+      "b.csv",
+      header + rows_with("B", week, (_, hour) => if hour < 12 { 758 } else { 1242 }),
+    )
+    matched = ["A,2026,7,0,general,12.0%", "B,2026,7,0,general,12.1%"].map(
+      start => "{start},24000,,,no range: one counter in group"
+    )
+    unmatched = ["A,2026,7,0,unmatched,12.0%", "B,2026,7,0,unmatched,12.1%"].map(
+      start => "{start},,,,resembles no group"
+    )
+    expect rows_from("estimate even.csv a.csv b.csv") == [matched[0], unmatched[1]]
+    expect rows_from("estimate even.csv a.csv b.csv --tolerance 12.1") == matched
+    expect rows_from("estimate even.csv a.csv b.csv --tolerance 11.9") == unmatched
+    expect run_command("estimate even.csv a.csv --tolerance {each("-1", "100.1")}").exit_code == 2
+  })
+}
+
+test "the tolerance also decides the groups and the trials" with scenarios {
+  with_tool(() => {
+    write_permanent()
+    write_file("short.csv", header + commuter.rows("School", dates("2026-05-04", "2026-05-10")))
+    expect rows_from("estimate permanent.csv short.csv --tolerance 0.5")
+      == ["School,2026,7,0,commuter,0.0%,2081,,,no range: one counter in group"]
+    expect rows_from("factors permanent.csv --tolerance 0.5")[14] == "August,1.000,0.813,1.843"
+
+    // Now all three are one group, and no trial is unmatched. The visitors' road widens the range.
+    expect run_command("errors permanent.csv --tolerance 100").stdout.lines()[1]
+      == "commuter         3    153        153            0          0  -5.5%  +18.8%"
+    expect rows_from("estimate permanent.csv short.csv --tolerance 100")
+      == ["School,2026,7,0,commuter,14.8%,2124,2007,2524,"]
+  })
+}
+
+test "--year chooses the factors, and the short counts' year unless --counted does" with scenarios {
+  with_tool(() => {
+    // August was twice as busy in 2028, which is the fuller year because it's a leap year.
+    write_file(
+      "permanent.csv",
+      header + rows_with("P", dates("2027-01-01", "2028-12-31"), (date, _) => {
+        if (Int(date.year), Int(date.month)) == (2028, 8) { 200 } else { 100 }
+      }),
+    )
+    counted = dates("2027-08-02", "2027-08-04") + dates("2028-08-07", "2028-08-10")
+    write_file("short.csv", header + rows_with("A", counted, (_, _) => 50))
+    for (options, start) in [
+      ("", "A,2028,4,3,summer visitor,0.0%,651,"),
+      (" --year 2027", "A,2027,3,4,general,0.0%,1200,"),
+      (" --counted 2027", "A,2027,3,4,summer visitor,0.0%,651,"),
+      (" --year 2027 --counted 2028", "A,2028,4,3,general,0.0%,1200,"),
+    ] {
+      expect rows_from("estimate permanent.csv short.csv{options}")
+        == ["{start},,no range: one counter in group"]
+    }
+  })
+}
+
 test "a reader that goes away ends the command with 141" with scenarios {
   with_tool(() => {
     write_file("empty.csv", header)

@@ -1,0 +1,181 @@
+#!/usr/bin/env python3
+"""Works out every figure again by the method in README.md and NOTES.md, and compares them all.
+
+The data is noisy and has faults, so that no two ways of averaging agree by luck. This takes the
+usable days from the `days` command, since src/dead_model.tests has the model for those.
+"""
+import csv
+import itertools
+import os
+import statistics
+import subprocess
+import sys
+from collections import defaultdict
+from datetime import date, timedelta
+from pathlib import Path
+
+YEAR = [date(2026, 1, 1) + timedelta(n) for n in range(365)]
+MONTHS, WEEKDAYS, HOURS = range(1, 13), range(7), range(24)
+KINDS = list(itertools.product(MONTHS, WEEKDAYS))
+
+
+def run(*arguments):
+    command = [os.environ["PROGRAM"], *arguments, "--csv"]
+    output = subprocess.run(command, check=True, stdout=subprocess.PIPE, text=True).stdout
+    return list(csv.DictReader(output.splitlines()))
+
+
+def usable_days(path):
+    """For each site, each usable date's vehicles in each hour of the clock."""
+    usable = {(row["site"], row["date"]) for row in run("days", path) if row["status"] == "usable"}
+    sites = {}
+    for row in csv.DictReader(open(path)):
+        days, (day, time) = sites.setdefault(row["site"], {}), row["start"].split()
+        if (row["site"], day) in usable:
+            days.setdefault(date.fromisoformat(day), [0] * 24)[int(time[:2])] += int(row["count"])
+    return dict(sorted(sites.items()))
+
+
+def kind(day):
+    return day.month, day.weekday()
+
+
+def mean_hours(days):
+    return [statistics.fmean(hours[hour] for hours in days) for hour in HOURS]
+
+
+def difference(first, second):
+    totals = sum(first), sum(second)
+    return round(100 * sum(max(a / totals[0] - b / totals[1], 0) for a, b in zip(first, second)), 1)
+
+
+def shape(days):
+    """Pools pairs of a kind and its hours into a working day followed by a weekend day."""
+    return [sum(hours[hour] for (_, weekday), hours in days if (weekday >= 5) == is_weekend)
+            for is_weekend in (False, True) for hour in HOURS]
+
+
+class Pattern:
+    def __init__(self, levels):
+        self.levels = levels
+        self.months = {m: sum(sum(levels[m, w]) for w in WEEKDAYS) / 7 for m in MONTHS}
+        self.weekdays = [sum(sum(levels[m, w]) for m in MONTHS) / sum(self.months.values())
+                         for w in WEEKDAYS]
+
+    def difference(self, other):
+        return max(difference(shape(self.levels.items()), shape(other.levels.items())),
+                   difference(self.months.values(), other.months.values()))
+
+
+class Counter:
+    def __init__(self, name, days):
+        means = {k: mean_hours([days[day] for day in days if kind(day) == k]) for k in KINDS}
+        self.name, self.days = name, days
+        self.aadt = statistics.fmean(sum(means[kind(day)]) for day in YEAR)
+        self.pattern = Pattern({k: [level / self.aadt for level in means[k]] for k in KINDS})
+
+
+def mean_pattern(members):
+    return Pattern({k: mean_hours([each.pattern.levels[k] for each in members]) for k in KINDS})
+
+
+def form_groups(counters, tolerance):
+    apart = {(a, b): a.pattern.difference(b.pattern) for a in counters for b in counters}
+    group_of = {each: [each] for each in counters}
+    pairs = [(a, b) for at, a in enumerate(counters) for b in counters[:at]]
+    for a, b in sorted(pairs, key=apart.get):
+        both = [each for each in counters if each in group_of[a] + group_of[b]]
+        if all(apart[pair] <= tolerance for pair in itertools.combinations(both, 2)):
+            group_of.update({each: both for each in both})
+    return [group_of[each] for each in counters if group_of[each][0] is each]
+
+
+def expand(days, patterns, tolerance):
+    """The closest group, or None if it's too far, with its difference and the AADT that it gives."""
+    seen = shape([(kind(day), hours) for day, hours in days.items()])
+    apart, group = min(
+        (difference(seen, shape([(kind(day), pattern.levels[kind(day)]) for day in days])), group)
+        for group, pattern in patterns.items())
+    factors = sum(patterns[group].months[day.month] * patterns[group].weekdays[day.weekday()]
+                  for day in days)
+    return group if apart <= tolerance else None, apart, sum(map(sum, days.values())) / factors
+
+
+def run_trials(groups, weekdays, tolerance):
+    """Each trial's own group, the group that it was assigned to, and truth over estimate."""
+    for own, members in enumerate(groups):
+        for counter in members:
+            rest = [[each for each in group if each is not counter] for group in groups]
+            patterns = {at: mean_pattern(others) for at, others in enumerate(rest) if others}
+            weeks = defaultdict(dict)
+            for day, hours in counter.days.items():
+                if day.weekday() in weekdays:
+                    weeks[day.isocalendar()[:2]][day] = hours
+            for week in weeks.values():
+                if len(week) == len(weekdays):
+                    found, _, estimate = expand(week, patterns, tolerance)
+                    yield own, found, counter.aadt / estimate
+
+
+def error_range(trials, groups, group):
+    ratios = [ratio for _, found, ratio in trials if found == group]
+    if len(groups[group]) < 2 or len(ratios) < 20:
+        return []
+    cuts = statistics.quantiles(ratios, n=20, method="inclusive")
+    return [min(cuts[0], 1), max(cuts[-1], 1)]
+
+
+def expect(row, titles, cells):
+    """Cells that aren't given have to be blank."""
+    expected = dict(itertools.zip_longest(titles, map(str, cells), fillvalue=""))
+    assert {title: row[title] for title in titles} == expected, (row, expected)
+
+
+def compare(counters, roads, tolerance):
+    options = ["permanent.csv", "--tolerance", str(tolerance)]
+    groups = form_groups(counters, tolerance)
+    patterns = dict(enumerate(map(mean_pattern, groups)))
+    factors = run("factors", *options)
+    names = list(factors[0])[1:]
+    assert len(names) == len(groups), (names, groups)
+    for name, pattern in zip(names, patterns.values()):
+        expected = pattern.weekdays + list(pattern.months.values())
+        assert [row[name] for row in factors] == [f"{factor:.3f}" for factor in expected], name
+
+    members = [(name, each) for name, group in zip(names, groups) for each in group]
+    for row, (name, each) in zip(run("groups", *options), members, strict=True):
+        cells = [name, each.name, len(each.days), round(each.aadt)]
+        expect(row, ["group", "site", "days", "aadt"], cells)
+
+    trials = {frozenset(WEEKDAYS): list(run_trials(groups, WEEKDAYS, tolerance))}
+    weekly = trials[frozenset(WEEKDAYS)]
+    for row, at in zip(run("errors", *options), patterns, strict=True):
+        went_to = [found for own, found, _ in weekly if own == at]
+        elsewhere = sum(found not in (at, None) for found in went_to)
+        cells = [len(groups[at]), len(went_to), went_to.count(at), elsewhere, went_to.count(None)]
+        cells += [f"{end - 1:+.1%}" if abs(end - 1) >= 0.0005 else "0.0%"
+                  for end in error_range(weekly, groups, at)]
+        titles = ["counters", "weeks", "own group", "other group", "unmatched", "low", "high"]
+        expect(row, titles, cells)
+
+    for row, (name, days) in zip(run("estimate", *options, "short.csv"), roads.items(), strict=True):
+        group, apart, aadt = expand(days, patterns, tolerance)
+        cells = [name, len(days), "unmatched" if group is None else names[group], f"{apart}%"]
+        if group is not None:
+            weekdays = frozenset(day.weekday() for day in days)
+            if weekdays not in trials:
+                trials[weekdays] = list(run_trials(groups, weekdays, tolerance))
+            ends = error_range(trials[weekdays], groups, group)
+            cells += [round(aadt * multiple) for multiple in [1, *ends]]
+        expect(row, ["site", "days", "group", "difference", "aadt", "low", "high"], cells)
+    print(f"at {tolerance}%, groups of {[len(group) for group in groups]} agree")
+
+
+maker = Path(__file__).resolve().parent.parent / "examples" / "make_counts.py"
+subprocess.run([sys.executable, maker, "40", "5"], check=True)
+counters = [Counter(name, days) for name, days in usable_days("permanent.csv").items()]
+roads = usable_days("short.csv")
+
+# At the lower two, groups split and some weeks go astray. At the highest, there's one group.
+for tolerance in 3, 4.5, 12, 70:
+    compare(counters, roads, tolerance)

@@ -9,8 +9,12 @@ pub type Group {
   pub readonly members: List<Counter>,
   pub readonly pattern: Pattern,
 }
+  claim not @members.is_empty()
+    and identical(@pattern, pattern.mean(@members.map(member => member.pattern)))
 
 fn Group.new(name: Str, take members: List<Counter>) -> Group {
+  claim identical(result.members, old members)
+
   Group { name, pattern: pattern.mean(members.map(member => member.pattern)), members }
 }
 
@@ -66,16 +70,74 @@ fn label_groups(apart: [List<Difference>], tolerance: Difference) -> List<Int> {
   labels
 }
 
-// The groups are in the order of their first members.
-pub fn form_groups(counters: [Counter], tolerance: Difference) -> List<Group> {
-  apart = counters.map(a => counters.map(b => a.pattern.difference(b.pattern)))
-  var by_label = Map<Int, List<Counter>>()
-  for at, label in label_groups(apart, tolerance) {
-    by_label.get_or_insert(label, []).push(counters[at])
+spec fn are_alike(members: [Counter], tolerance: Difference) -> Bool {
+  every a, first in members {
+    every b, second in members {
+      a == b or first.pattern.difference(second.pattern) <= tolerance
+    }
+  }
+}
+
+// The positions that have each label, in the order of their first.
+fn gather(labels: [Int]) -> List<List<Size>> {
+  claim result.sum(positions => positions.size) == labels.size
+  claim every at in 0..labels.size {
+    any positions in result { positions.has(at) }
   }
 
+  claim every positions in result {
+    not positions.is_empty() and every a, first in positions {
+      first < labels.size and every b, second in positions {
+        a == b or (first != second and labels.get(first) == labels.get(second))
+      }
+    }
+  }
+
+  var by_label = Map<Int, List<Size>>()
+  for at, label in labels {
+    invariant by_label.values().sum(positions => positions.size) == at
+    invariant every done in 0..at {
+      by_label.get(labels[done]) is some(positions) and positions.has(done)
+    }
+
+    invariant every key, positions in by_label {
+      not positions.is_empty() and every a, first in positions {
+        first < at and labels[first] == key and every b in 0..a { positions[b] < first }
+      }
+    }
+
+    by_label.get_or_insert(label, []).push(at)
+  }
+
+  by_label.values()
+}
+
+// The groups are in the order of their first members.
+pub fn form_groups(counters: [Counter], tolerance: Difference) -> List<Group> {
+  claim every group in result { are_alike(group.members, tolerance) }
+
+  // Each counter is in one group.
+  claim result.sum(group => group.members.size) == counters.size
+  claim every counter in counters {
+    any group in result {
+      any member in group.members { identical(member, counter) }
+    }
+  }
+
+  apart = counters.map(a => counters.map(b => a.pattern.difference(b.pattern)))
+  gathered = gather(label_groups(apart, tolerance))
   var groups = List<Group>(), uses = Map<Text, Int>()
-  for _, members in by_label {
+  for done, positions in gathered {
+    invariant groups.size == done
+    invariant groups.sum(group => group.members.size) == gathered[..done].sum(each => each.size)
+    invariant every i, group in groups {
+      identical(group.members, gathered[i].map(at => counters[at]))
+    }
+
+    invariant every group in groups { are_alike(group.members, tolerance) }
+
+    members = positions.map(at => counters[at])
+    prove are_alike(members, tolerance)
     description = pattern.mean(members.map(member => member.pattern)).description()
     uses.increment(description)
     name = if uses[description] == 1 { description } else { "{description} {uses[description]}" }

@@ -24,6 +24,13 @@ test "the same hours with another season make another group" {
   expect outline(form_groups(all, 12)) == ["summer visitor: a", "summer visitor 2: b"]
 }
 
+test "two counters share a group right at the tolerance" {
+  all = [commuter.counter("a"), Road { ..commuter, august: 150 }.counter("b")]
+  apart = all[0].pattern.difference(all[1].pattern)
+  expect outline(form_groups(all, apart)) == ["commuter: a b"]
+  expect outline(form_groups(all, apart - 0.1)) == ["commuter: a", "commuter 2: b"]
+}
+
 test "a busy counter has no more say in its group's factors than a quiet one" {
   all = [commuter.counter("a"), Road { use: :commuter, size: 500, august: 150 }.counter("b")]
   expected = all.sum(counter => counter.pattern.month_factors[7]) / 2.0

@@ -13,6 +13,12 @@ test "the clocks change on the last Sundays of March and October, and on no othe
   }
 }
 
+test "the clocks still change in the last year that's accepted" {
+  changes = date("9998-01-01").through(date("9998-12-31")).filter(day => hours_in(day) != 24)
+  expect changes.map(day => (Int(day.month), day.weekday(), hours_in(day)))
+    == [(3, 7, 23), (10, 7, 25)]
+}
+
 test "the clock skips 01:00 in spring and shows it twice in autumn" {
   expect [0, 1, 2, 22].map(slot => Int(clock_hours(date("2026-03-29"))[slot])) == [0, 2, 3, 23]
   expect [0, 1, 2, 24].map(slot => Int(clock_hours(date("2026-10-25"))[slot])) == [0, 1, 1, 23]

@@ -22,6 +22,14 @@ spec fn is_complete(log: DayLog) -> Bool {
   not log.has_extra_hour and every slot in log.slots { slot is not none }
 }
 
+spec fn is_usable(logs: SiteLog, log: DayLog) -> Bool {
+  is_complete(log) and not dead_counter.was_dead(logs, log)
+}
+
+spec fn is_copy(day: Day, log: DayLog) -> Bool {
+  day.date == log.date and every at, count in day.counts { log.slots.get(at) == some(some(count)) }
+}
+
 fn usable_day(logs: SiteLog, log: DayLog) -> Day {
   claim succeeds == (is_complete(log) and not dead_counter.was_dead(logs, log))
   claim if succeeds {
@@ -35,9 +43,41 @@ fn usable_day(logs: SiteLog, log: DayLog) -> Day {
   Day { date: log.date, counts }
 }
 
+// Each day that was logged is used or else listed as left out, and the usable ones are all used.
+spec fn is_screened(site: Site, logs: SiteLog) -> Bool {
+  site.days.size + site.left_out.size == logs.size
+    and (every day in site.days {
+      any _, log in logs { is_usable(logs, log) and is_copy(day, log) }
+    })
+    and every _, log in logs {
+      if is_usable(logs, log) {
+        site.days.any(day => is_copy(day, log))
+      } else {
+        site.left_out.any(day => day.date == log.date)
+      }
+    }
+}
+
 fn screen_site(name: Str, logs: SiteLog) -> Site {
+  proved require every date, log in logs { log.date == date }
+  claim result.name == name and is_screened(result, logs)
+
   var site = Site { name, days: [], left_out: [] }
-  for date in logs.keys().sorted() {
+  dates = logs.keys().sorted()
+  for done, date in dates {
+    invariant site.name == name and site.days.size + site.left_out.size == done
+    invariant every day in site.days {
+      any _, log in logs { is_usable(logs, log) and is_copy(day, log) }
+    }
+
+    invariant every at in 0..done {
+      if is_usable(logs, logs[dates[at]]) {
+        site.days.any(day => is_copy(day, logs[dates[at]]))
+      } else {
+        site.left_out.any(day => day.date == dates[at])
+      }
+    }
+
     day = usable_day(logs, logs[date]) catch flaw {
       site.left_out.push(LeftOut { date, flaw })
       continue
@@ -51,6 +91,11 @@ fn screen_site(name: Str, logs: SiteLog) -> Site {
 
 // The sites are sorted by name, so that no result depends on the order of the rows.
 pub fn screen(readings: Readings) -> List<Site> {
+  claim result.map(site => site.name) == readings.sites.keys().sorted()
+  claim every site in result {
+    identical(site, screen_site(site.name, readings.sites[site.name]))
+  }
+
   readings.sites.keys().sorted().map(name => screen_site(name, readings.sites[name]))
 }
 

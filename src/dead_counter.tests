@@ -132,3 +132,8 @@ test "when the clocks change, hours are compared by what the clock shows" {
   expect expected_at(sunday, eight, weekend, (_, hour) => 100 + hour) == 108
   expect expected_at(saturday, 8, weekend, (_, hour) => 100 + hour) == 108
 }
+
+test "a run of zeros is judged on the first and last days that are accepted" {
+  only = [date(each("1848-01-01", "9998-12-31"))]
+  expect site_with("a", only, (_, hour) => if hour is 0 | 23 { 0 } else { 50 }).days.size == 1
+}

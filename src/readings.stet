@@ -17,7 +17,11 @@ pub type DayLog {
   claim @slots.size == clock.hours_in(@date)
 
 pub type SiteLog = Map<Date, DayLog>
+
 pub type Readings { pub readonly sites: Map<Text, SiteLog> }
+  claim every _, logs in @sites {
+    every date, log in logs { log.date == date }
+  }
 
 pub type BadLine { pub line: Int, pub problem: Text }
 

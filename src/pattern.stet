@@ -7,7 +7,11 @@ import ./shape { Difference, Shape }
 pub const kinds_of_day = 12 * 7
 pub type Kind = Int where 0 <= it < kinds_of_day
 
-pub fn kind_of(date: Date) -> Kind { (date.month - 1) * 7 + date.weekday() - 1 }
+pub fn kind_of(date: Date) -> Kind {
+  claim result / 7 + 1 == date.month and result % 7 + 1 == date.weekday()
+
+  (date.month - 1) * 7 + date.weekday() - 1
+}
 
 // Every number is a multiple of the annual average day's traffic.
 pub type Pattern {

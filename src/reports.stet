@@ -3,7 +3,7 @@
 import ./clock { Year }
 import ./counters { Gap }
 import ./days { Flaw, Site }
-import ./expansion
+import ./expansion { Expansion }
 import ./groups { Group }
 import ./shape { Difference }
 import ./sheet { Sheet, numbers, words }
@@ -74,10 +74,31 @@ pub fn factor_sheet(groups: [Group]) -> Sheet {
   Sheet { columns: [words("period")] + groups.map(group => numbers(group.name)), rows }
 }
 
+// Whether a row's group and figures are those that this expansion allows.
+spec fn shows(row: [Text], found: Expansion, groups: [Group]) -> Bool {
+  row.size == 10 and match found {
+    :too_few_days => row[4] == "" and row[6..9].all(cell => cell == "")
+    :unmatched(_) => row[4] == "unmatched" and row[6..9].all(cell => cell == "")
+    :matched(group, _, aadt) =>
+      group < groups.size and row[4] == groups[group].name and row[6] == aadt.to_fixed(0)
+  }
+}
+
 pub fn estimate_sheet(sites: [Site], year: Year, groups: [Group], tolerance: Difference) -> Sheet {
+  claim result.columns[4].title == "group" and result.columns[6].title == "aadt"
+  claim result.rows.size == sites.size and every at, site in sites {
+    found = expansion.expand(site.days_in(year), groups.map(group => group.pattern), tolerance)
+    shows(result.rows[at], found, groups) and result.rows[at][0] == site.name
+  }
+
   patterns = groups.map(group => group.pattern)
   var rows = List<List<Text>>(), known_trials = Map<Weekdays, List<Trial>>()
-  for site in sites {
+  for done, site in sites {
+    invariant rows.size == done and every at in 0..done {
+      shows(rows[at], expansion.expand(sites[at].days_in(year), patterns, tolerance), groups)
+        and rows[at][0] == sites[at].name
+    }
+
     usable = site.days_in(year)
     unused = site.days.size + site.left_out.size - usable.size
     cells: List<Text> = match expansion.expand(usable, patterns, tolerance) {

@@ -54,3 +54,13 @@ test "the fullest year is chosen, and the later of two" {
   expect fullest_year([site_with("a", dates("2026-12-30", "2027-01-02"), (_, _) => 5)]) == 2027
   expect fullest_year([]) is none
 }
+
+test "days that are left out don't make a year fuller" {
+  site = site_with("a", dates("2026-12-30", "2027-01-09"), (day, _) => if day.day is 2..=9 {
+    0
+  } else {
+    5
+  })
+
+  expect fullest_year([site]) == 2026
+}

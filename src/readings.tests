@@ -22,6 +22,7 @@ test "columns are found by name, and rows may come in any order" {
 
 test "a blank count is a missing hour and not a zero" {
   expect day_from("2026-05-04", "a,2026-05-04 08:00,").slots.all(slot => slot is none)
+  expect day_from("2026-05-04", "a,2026-05-04 08:00,\na,2026-05-04 09:00,7").total() == 7
 }
 
 test "autumn's two 01:00 rows are kept in order, and a third is extra" {

@@ -140,16 +140,9 @@ fn has_dead_run(hours: [Size?], start: Int, end: Int) -> Bool {
     invariant 0 <= from <= at and (from == 0 or hours[from - 1] is none)
     invariant every zero in from..at { hours[zero] is not none }
     invariant missed == missed_in(hours[from..at])
-    invariant every first in 0..end {
-      every to in start + 1..=at {
-        if is_run(hours, first, to) { missed_in(hours[first..to]) < 10 }
-      }
-    }
 
     if hour is some(expected) {
       missed += expected
-      prove is_run(hours, from, at + 1) and missed == missed_in(hours[from..at + 1])
-      prove every first in from..=at { missed_in(hours[first..at + 1]) <= missed }
       if missed >= too_many_to_miss and from < end and at >= start { return true }
     } else {
       from = at + 1

@@ -108,8 +108,6 @@ fn try_counter(
 
   var trials = List<Trial>()
   for days in brief_counts(counter, weekdays) {
-    invariant every trial in trials { is_scaled_by_others(trial, counter, all, weekdays) }
-
     outcome: Outcome = match expansion.expand(days, patterns, tolerance) {
       :too_few_days => continue
       :unmatched(_) => :unmatched

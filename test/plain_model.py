@@ -91,7 +91,7 @@ def form_groups(counters, tolerance):
 
 
 def expand(days, patterns, tolerance):
-    """The closest group, or None if it's too far, with its difference and the AADT that it gives."""
+    """The closest group, or None if it's too far, with its difference and its AADT."""
     seen = shape([(kind(day), hours) for day, hours in days.items()])
     apart, group = min(
         (difference(seen, shape([(kind(day), pattern.levels[kind(day)]) for day in days])), group)
@@ -158,7 +158,8 @@ def compare(counters, roads, tolerance):
         titles = ["counters", "weeks", "own group", "other group", "unmatched", "low", "high"]
         expect(row, titles, cells)
 
-    for row, (name, days) in zip(run("estimate", *options, "short.csv"), roads.items(), strict=True):
+    estimates = run("estimate", *options, "short.csv")
+    for row, (name, days) in zip(estimates, roads.items(), strict=True):
         group, apart, aadt = expand(days, patterns, tolerance)
         cells = [name, len(days), "unmatched" if group is None else names[group], f"{apart}%"]
         if group is not None:

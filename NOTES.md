@@ -4,6 +4,11 @@
 - **How is a dead counter told from a quiet lane?** The files have no fault flag, so it's judged by
   how many vehicles a run of zeros should have seen. A road that really was closed looks the same,
   and those days are left out too.
+- **Should a quiet road that reads zero all night, every night, be trusted?** Today it is, so rule 2
+  can fail for a counter that stops each night. README.md has the sizes. Higher floors at night
+  would catch more of those, and would lose lanes that really are empty. Choosing needs real counts.
+- **Does rule 6 cover a short count that has a permanent counter's name?** It's taken to be about
+  the trials alone. `estimate` scales such a site like any other, by groups that include it.
 - **How alike is "similar"?** The spec gives no number. It's a tolerance that the user can change.
 - **Should bank and school holidays be left out of a short count?** The spec doesn't name them, so
   they count as ordinary days, in the factors and in the error ranges alike.
@@ -25,8 +30,10 @@
 - An hour that's given twice spoils its day, even if the counts agree. Two directions have to be
   added together first, or named as two sites.
 - A run of zeros is dead if 10 or more vehicles were expected in it. It spoils every day it touches.
+  A missing hour ends a run.
 - An hour is expected to carry the site's median for that hour, over the other working days or
-  weekend days within 14 days, leaving out days with no traffic at all.
+  weekend days within 14 days, leaving out days with no traffic at all. Of two middle counts, it's
+  the higher.
 - It's never expected to carry less than 2% of its day's total or 2 vehicles from 07:00 to 19:00,
   0.5% in the hour before that and the four after, and 0.1% at night, each rounded down.
 - A permanent counter needs a usable day for every weekday of every month. A missing day is taken
@@ -40,6 +47,7 @@
 - A count that's equally like two groups goes to the one that's listed first.
 - A day of 23 or 25 hours counts for its real total, and has the same factors as any Sunday.
 - A pretended count is one week from Monday to Sunday, cut down to the weekdays that the real count
-  has. So a count of more than a week gets the range of a week.
+  has. So a count of more than a week gets the range of a week, and one whose days fall on fewer
+  than three different weekdays gets no range.
 - In a trial the groups stay as they are, except that the counter is taken out of its own.
 - A range needs 20 trials that were assigned to its group, and is stretched to hold the estimate.

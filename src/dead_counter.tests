@@ -72,6 +72,20 @@ test "dead days don't lower what's expected of the others" {
     == [4, 5, 6, 8]
 }
 
+test "a stray count on each dead day doesn't hide a fault on another day" {
+  // The counter is dead from Monday to Wednesday, and again in Friday's rush hour.
+  at_noon = each(0, 1)
+  found = dead_days((on, hour) => match (Int(on.day), hour) {
+    (4..=6, 12) => at_noon
+    (4..=6, _) | (8, 17) => 0
+    (_, 8 | 17) => 60
+    (_, 7..=20) => 20
+    else => 1
+  })
+
+  expect found == [4, 5, 6, 8]
+}
+
 test "a quiet weekend morning isn't judged by the working week" {
   expect dead_days((on, hour) => if hour != 5 { 20 } else if on.day >= 9 { 0 } else { 40 })
     .is_empty()

@@ -53,3 +53,38 @@ test "the order of the rows makes no difference, and a site's days are its own" 
     == [(27, 720), (29, 690), (31, 720)]
   expect sites[1].left_out.map(day => Int(day.date.day)) == [28, 30]
 }
+
+// One to three weeks of a quiet road, with outages of up to four days in which a stray vehicle is
+// sometimes logged.
+fn faulty_counts(edit rng: random.Rng) -> List<Int> {
+  peak = [6, 15, 40][rng.below(3)]
+  var counts = List<Int>()
+  for at in 0..24 * (7 + rng.below(15)) {
+    counts.push(if 7 <= at % 24 <= 20 { peak + rng.below(peak) } else { rng.below(4) })
+  }
+
+  for _ in 0..counts.size / 30 {
+    from = rng.below(counts.size)
+    size = 1 + rng.below(if rng.chance(0.3) { 96 } else { 4 })
+    for edit count in counts[from..min(from + size, counts.size)] {
+      count = if rng.chance(0.1) { 1 } else { 0 }
+    }
+  }
+
+  counts
+}
+
+// `counts` has each hour from the start of the month.
+fn used_dates(counted: [Date], counts: [Int]) -> List<Date> {
+  site = site_with("a", counted, (day, hour) => counts[(day.day - 1) * 24 + hour])
+  site.days.map(day => day.date)
+}
+
+// If a day passed only thanks to the dead ones, then their zeros counted as an empty road.
+test "every day that's used would still be used with the dead days deleted" (seed: u64) {
+  var rng = random.new(seed)
+  counts = faulty_counts(edit rng)
+  counted = dates("2026-05-01", "2026-05-31")[..counts.size / 24]
+  used = used_dates(counted, counts)
+  if not used.is_empty() { expect used_dates(used, counts) == used }
+}

@@ -34,6 +34,8 @@
 - An hour is expected to carry the site's median for that hour, over the other working days or
   weekend days within 14 days, leaving out days with no traffic at all. Of two middle counts, it's
   the higher.
+- Once some days are found dead, the others are judged again with those left out of the median,
+  until no more are found. A day that's been found dead stays dead.
 - It's never expected to carry less than 2% of its day's total or 2 vehicles from 07:00 to 19:00,
   0.5% in the hour before that and the four after, and 0.1% at night, each rounded down.
 - A permanent counter needs a usable day for every weekday of every month. A missing day is taken

@@ -23,15 +23,16 @@ spec fn is_complete(log: DayLog) -> Bool {
 }
 
 spec fn is_usable(logs: SiteLog, log: DayLog) -> Bool {
-  is_complete(log) and not dead_counter.was_dead(logs, log)
+  is_complete(log) and not dead_counter.dead_dates(logs).has(log.date)
 }
 
 spec fn is_copy(day: Day, log: DayLog) -> Bool {
   day.date == log.date and every at, count in day.counts { log.slots.get(at) == some(some(count)) }
 }
 
-fn usable_day(logs: SiteLog, log: DayLog) -> Day {
-  claim succeeds == (is_complete(log) and not dead_counter.was_dead(logs, log))
+fn usable_day(log: DayLog, dead: Set<Date>) -> Day {
+  proved require log.total() > 0 or dead.has(log.date)
+  claim succeeds == (is_complete(log) and not dead.has(log.date))
   claim if succeeds {
     result.date == log.date and every at, count in result.counts { log.slots[at] == count }
   }
@@ -39,7 +40,7 @@ fn usable_day(logs: SiteLog, log: DayLog) -> Day {
   if log.has_extra_hour { fail Flaw.extra_hour }
   var counts = List<Count>()
   for slot in log.slots { counts.push(slot else fail Flaw.missing_hours) }
-  if dead_counter.was_dead(logs, log) { fail Flaw.dead_counter }
+  if dead.has(log.date) { fail Flaw.dead_counter }
   Day { date: log.date, counts }
 }
 
@@ -63,6 +64,7 @@ fn screen_site(name: Str, logs: SiteLog) -> Site {
   claim result.name == name and is_screened(result, logs)
 
   var site = Site { name, days: [], left_out: [] }
+  dead = dead_counter.dead_dates(logs)
   dates = logs.keys().sorted()
   for done, date in dates {
     invariant site.name == name and site.days.size + site.left_out.size == done
@@ -78,7 +80,7 @@ fn screen_site(name: Str, logs: SiteLog) -> Site {
       }
     }
 
-    day = usable_day(logs, logs[date]) catch flaw {
+    day = usable_day(logs[date], dead) catch flaw {
       site.left_out.push(LeftOut { date, flaw })
       continue
     }

@@ -27,9 +27,10 @@ table period_of(hour: Int) -> Period {
 spec fn days_between(from: Date, to: Date) -> Int { to.day_number() - from.day_number() }
 
 // Whether the counts on `date` show what's usual on `day`.
-spec fn is_comparable(logs: SiteLog, day: Date, date: Date) -> Bool {
+spec fn is_comparable(logs: SiteLog, dead: Set<Date>, day: Date, date: Date) -> Bool {
   1 <= days_between(day, date).abs() <= 14
     and (time.weekday_of(day) <= 5) == (time.weekday_of(date) <= 5)
+    and not dead.has(date)
     and logs.get(date) is some(other)
     and other.slots.sum(slot => Int(slot else 0)) > 0
 }
@@ -49,11 +50,12 @@ fn counts_at(log: DayLog, hour: Int) -> List<Count> {
   counts
 }
 
-// The counts for this hour on the site's other working days or weekend days nearby.
-fn nearby_counts(logs: SiteLog, log: DayLog, hour: Int) -> List<Count> {
+// The counts for this hour on the site's other working days or weekend days nearby, apart from
+// those that are already known to be `dead`.
+fn nearby_counts(logs: SiteLog, dead: Set<Date>, log: DayLog, hour: Int) -> List<Count> {
   claim result == range_list(-14, 15).flat_map(offset => {
     date = time.date_of_epoch_day(time.epoch_day(log.date) + offset)
-    if is_comparable(logs, log.date, date) { counts_at(logs[date], hour) } else { [] }
+    if is_comparable(logs, dead, log.date, date) { counts_at(logs[date], hour) } else { [] }
   })
 
   var counts = List<Count>()
@@ -61,7 +63,7 @@ fn nearby_counts(logs: SiteLog, log: DayLog, hour: Int) -> List<Count> {
     date = log.date.plus_days(offset) else panic("a counted day has days around it")
     if offset == 0 or clock.is_weekend(date) != clock.is_weekend(log.date) { continue }
     other = logs.get(date) else continue
-    if other.total() > 0 { counts += counts_at(other, hour) }
+    if other.total() > 0 and not dead.has(date) { counts += counts_at(other, hour) }
   }
 
   counts
@@ -82,38 +84,45 @@ spec fn least_expected(hour: Int, day_total: Int) -> Int {
   if 6 <= hour < 23 { day_total / 200 } else { day_total / 1000 }
 }
 
-fn expected_count(logs: SiteLog, log: DayLog, slot: Int) -> Size {
+fn expected_count(logs: SiteLog, dead: Set<Date>, log: DayLog, slot: Int) -> Size {
   claim {
     hour = clock.clock_hours(log.date)[slot]
-    result == max(least_expected(hour, log.total()), median(nearby_counts(logs, log, hour)) else 0)
+    result
+      == max(least_expected(hour, log.total()), median(nearby_counts(logs, dead, log, hour)) else 0)
   }
 
   hour = clock.clock_hours(log.date)[slot]
   period = period_of(hour)
   least = max(log.total() * period.per_thousand / 1000, period.vehicles)
-  if median(nearby_counts(logs, log, hour)) is some(usual) { max(usual, least) } else { least }
+  if median(nearby_counts(logs, dead, log, hour)) is some(usual) {
+    max(usual, least)
+  } else {
+    least
+  }
 }
 
 // For each hour that reads zero, the vehicles that were expected in it. Other hours have none.
-fn silences(logs: SiteLog, log: DayLog) -> List<Size?> {
+fn silences(logs: SiteLog, dead: Set<Date>, log: DayLog) -> List<Size?> {
   claim result.size == log.slots.size
   claim every slot, hour in result { (hour is not none) == (log.slots[slot] == 0) }
-  claim every slot, hour in result { hour is none or hour == expected_count(logs, log, slot) }
+  claim every slot, hour in result {
+    hour is none or hour == expected_count(logs, dead, log, slot)
+  }
 
   List.filled_by(log.slots.size, slot => {
-    if log.slots[slot] == 0 { expected_count(logs, log, slot) } else { none }
+    if log.slots[slot] == 0 { expected_count(logs, dead, log, slot) } else { none }
   })
 }
 
-fn silences_on(logs: SiteLog, log: DayLog, days_later: Int) -> List<Size?> {
+fn silences_on(logs: SiteLog, dead: Set<Date>, log: DayLog, days_later: Int) -> List<Size?> {
   claim every date, other in logs {
-    if days_between(log.date, date) == days_later { result == silences(logs, other) }
+    if days_between(log.date, date) == days_later { result == silences(logs, dead, other) }
   }
 
   claim result.is_empty() or any date, _ in logs { days_between(log.date, date) == days_later }
 
   date = log.date.plus_days(days_later) else panic("a counted day has days around it")
-  if logs.get(date) is some(other) { silences(logs, other) } else { [] }
+  if logs.get(date) is some(other) { silences(logs, dead, other) } else { [] }
 }
 
 spec fn is_run(hours: [Size?], from: Int, to: Int) -> Bool {
@@ -153,14 +162,14 @@ fn has_dead_run(hours: [Size?], start: Int, end: Int) -> Bool {
   false
 }
 
-// Whether the counter was dead for any part of this day.
-pub fn was_dead(logs: SiteLog, log: DayLog) -> Bool {
+// Whether the counter was dead for any part of this day, going by the days that aren't in `dead`.
+fn was_dead(logs: SiteLog, dead: Set<Date>, log: DayLog) -> Bool {
   claim if log.total() == 0 { result } else if log.slots.all(count => count != 0) { not result }
   claim if not result {
     every from in 0..log.slots.size {
       every to in from..=log.slots.size {
         if log.slots[from..to].all(count => count == 0) {
-          missed_in(silences(logs, log)[from..to]) < 10
+          missed_in(silences(logs, dead, log)[from..to]) < 10
         }
       }
     }
@@ -168,17 +177,17 @@ pub fn was_dead(logs: SiteLog, log: DayLog) -> Bool {
 
   // In the cases that the first claim leaves open, the runs of zeros decide it.
   claim if log.total() > 0 and not log.slots.all(count => count != 0) {
-    before = silences_on(logs, log, -1)
-    three_days = before + silences(logs, log) + silences_on(logs, log, 1)
+    before = silences_on(logs, dead, log, -1)
+    three_days = before + silences(logs, dead, log) + silences_on(logs, dead, log, 1)
     result == touches_dead_run(three_days, before.size, before.size + log.slots.size)
   }
 
   if log.total() == 0 { return true }
   if log.slots.all(count => count != 0) { return false }
-  var hours = silences_on(logs, log, -1)
+  var hours = silences_on(logs, dead, log, -1)
   start = hours.size
-  hours += silences(logs, log) + silences_on(logs, log, 1)
-  spec today = silences(logs, log)
+  hours += silences(logs, dead, log) + silences_on(logs, dead, log, 1)
+  spec today = silences(logs, dead, log)
   prove every from in 0..today.size {
     every to in from..=today.size { today[from..to] == hours[start + from..start + to] }
   }
@@ -190,4 +199,33 @@ pub fn was_dead(logs: SiteLog, log: DayLog) -> Bool {
   }
 
   has_dead_run(hours, start, start + log.slots.size)
+}
+
+// Whether this day is judged dead once some of the other `dead` days, or none, are set aside.
+spec fn has_cause(logs: SiteLog, dead: Set<Date>, date: Date) -> Bool {
+  logs.get(date) is some(log) and any known: Set<Date> {
+    dead.has_all(known) and not known.has(date) and was_dead(logs, known, log)
+  }
+}
+
+// The days on which the counter was dead. Their zeros say nothing about the road, so once some are
+// found the rest are judged again without them, until no more turn up.
+pub fn dead_dates(logs: SiteLog) -> Set<Date> {
+  // A day that passes does so both with the dead days and without them.
+  claim every date, log in logs {
+    result.has(date) or not (was_dead(logs, Set(), log) or was_dead(logs, result, log))
+  }
+
+  claim every date in result { has_cause(logs, result, date) }
+
+  var dead = Set<Date>()
+  loop {
+    invariant identical(dead, Set())
+      or every date, log in logs { dead.has(date) or not was_dead(logs, Set(), log) }
+    invariant every date in dead { has_cause(logs, dead, date) }
+
+    found = logs.keys().filter(date => not dead.has(date) and was_dead(logs, dead, logs[date]))
+    if found.is_empty() { return dead }
+    dead.extend(found)
+  }
 }

@@ -109,7 +109,7 @@ test "chance alone seldom makes a lane look dead" {
 // What's expected in one slot of a day, at a site that counted these dates.
 fn expected_at(day: Str, slot: Int, counted: [Date], traffic: fn(Date, Int) -> Int?) -> Int {
   logs = readings_with("a", counted, traffic).sites["a"]
-  expected_count(logs, logs[date(day)], slot)
+  expected_count(logs, Set(), logs[date(day)], slot)
 }
 
 test "an hour is judged by days that are up to 14 days away, and no more" {

@@ -16,10 +16,10 @@ fn is_comparable(first: Date, second: Date) -> Bool {
     and (first.weekday() <= 5) == (second.weekday() <= 5)
 }
 
-fn expected_in(hour: Hour, by_day: Map<Date, List<Hour>>) -> Int {
+fn expected_in(hour: Hour, by_day: Map<Date, List<Hour>>, dead: Set<Date>) -> Int {
   var others = List<Int>()
   for day, hours in by_day {
-    if is_comparable(day, hour.date) and vehicles_in(hours) > 0 {
+    if is_comparable(day, hour.date) and vehicles_in(hours) > 0 and not dead.has(day) {
       others += hours.filter(other => other.shown == hour.shown).filter_map(other => other.count)
     }
   }
@@ -34,14 +34,16 @@ fn expected_in(hour: Hour, by_day: Map<Date, List<Hour>>) -> Int {
   if others.is_empty() { least } else { max(least, others.sorted()[others.size / 2]) }
 }
 
-fn dead_dates(hours: [Hour]) -> Set<Date> {
+fn dead_dates(hours: [Hour], known: Set<Date>) -> Set<Date> {
   by_day = hours.group_by(hour => hour.date)
-  var dead = Set<Date>()
+  var dead = known
   for run in hours.split_where(hour => hour.count != 0) {
-    if run.sum(hour => expected_in(hour, by_day)) >= 10 { dead.extend(run.map(hour => hour.date)) }
+    if run.sum(hour => expected_in(hour, by_day, known)) >= 10 {
+      dead.extend(run.map(hour => hour.date))
+    }
   }
 
-  dead
+  if dead == known { dead } else { dead_dates(hours, dead) }
 }
 
 // Up to five weeks of a road of any size, with outages and blanks. A fault often starts in the
@@ -81,10 +83,10 @@ test "a complete day is dead exactly when the plain model says so" (seed: u64) {
   })
 
   logs = readings.sites["a"]
-  dead = dead_dates(hours)
+  (found, dead) = (dead_counter.dead_dates(logs), dead_dates(hours, Set()))
   for day, log in logs {
     if log.slots.all(count => count is not none) {
-      expect (day, dead_counter.was_dead(logs, log)) == (day, dead.has(day))
+      expect (day, found.has(day)) == (day, dead.has(day))
     }
   }
 }

@@ -20,6 +20,11 @@ test "columns are found by name, and rows may come in any order" {
   expect day.slots[7] is none and day.slots[8] == 6 and day.slots[9] == 7
 }
 
+test "two other columns may have the same name" {
+  readings = parse("site,start,flag,count,{each("flag", "Flag")}\na,2026-05-04 08:00,ok,7,ok\n")
+  expect readings.sites["a"][date("2026-05-04")].slots[8] == 7
+}
+
 test "a blank count is a missing hour and not a zero" {
   expect day_from("2026-05-04", "a,2026-05-04 08:00,").slots.all(slot => slot is none)
   expect day_from("2026-05-04", "a,2026-05-04 08:00,\na,2026-05-04 09:00,7").total() == 7

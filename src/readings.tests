@@ -67,3 +67,29 @@ test "any date and hour is stored or refused" (day: Date, hour: time.Hour, is_ut
 
   expect readings.sites["a"].size == 1
 }
+
+// Only three bytes of its heading are used, so it may repeat another, but never one that's read.
+data OtherColumn { position: u8, heading: Text, cell: Text }
+
+test "other columns make no difference, whatever and wherever they are" (
+  others: List<OtherColumn>,
+) {
+  var headings: List<Text> = ["site", "start", "count"]
+  var cells: List<Text> = ["a", "2026-05-04 08:00", "7"]
+  for other in others {
+    at = Int(other.position) % (headings.size + 1)
+    headings.insert(at, other.heading.first_bytes(3))
+    cells.insert(at, other.cell)
+  }
+
+  var writer = csv.Writer.for_programs(',')
+  writer.write_row(headings)
+  writer.write_row(cells)
+  expect parse(writer.take_text()) == parse("site,start,count\na,2026-05-04 08:00,7")
+}
+
+test "a column that's read can't be given twice, and a row can't have an extra cell" {
+  twice = each("site", "Start", " count")
+  expect parse("site,start,count,{twice}\n") fails BadLine { line: 1, .. }
+  expect parse("site,start,count\na,2026-05-04 08:00,1,234") fails BadLine { line: 2, .. }
+}

@@ -29,6 +29,7 @@
 - The clocks are those of Europe/London, whatever the machine's zone is. Years run from 1848 to 9998.
 - An hour that's given twice spoils its day, even if the counts agree. Two directions have to be
   added together first, or named as two sites.
+- A file with two columns called site, start or count is refused. Other headings may repeat.
 - A run of zeros is dead if 10 or more vehicles were expected in it. It spoils every day it touches.
   A missing hour ends a run.
 - An hour is expected to carry the site's median for that hour, over the other working days or

@@ -83,19 +83,31 @@ fn Readings.add_row(edit self, site: Str, start: Str, count: Str) {
   @add(site, stamp, read_count(count))
 }
 
-fn find_column(rows: csv.Reader, name: Str) -> Int {
-  rows.names.find_where(each => each == name)
-    else fail BadLine { line: 1, problem: "there's no column called {name}" }
+// `header` is at the file's first row.
+fn find_column(header: csv.Reader, name: Str) -> Int {
+  names = header.row.map(each => each.trim().lower_ascii())
+  if names.count(each => each == name) > 1 {
+    fail BadLine { line: header.line, problem: "two columns are called {name}" }
+  }
+
+  names.find_where(each => each == name)
+    else fail BadLine { line: header.line, problem: "there's no column called {name}" }
 }
 
 pub fn Readings.add_csv(edit self, text: Str) {
   {
-    var rows = csv.named_reader(text, ',')
-    rows.rename_columns(name => name.trim().lower_ascii())
+    // csv.named_reader would refuse a repeated name even among the columns that are ignored.
+    var rows = csv.reader(text, ',')
+    if not rows.next() { fail BadLine { line: 1, problem: "the file is empty" } }
+    width = rows.row.size
     site = find_column(rows, "site")
     start = find_column(rows, "start")
     count = find_column(rows, "count")
     while rows.next() {
+      if rows.row.size != width {
+        fail csv.ParseError { line: rows.line, kind: :wrong_cell_count }
+      }
+
       @add_row(
         unicode.trim(rows.row[site]),
         rows.row[start].trim(),

@@ -4,21 +4,30 @@
 - **How is a dead counter told from a quiet lane?** The files have no fault flag, so it's judged by
   how many vehicles a run of zeros should have seen. A road that really was closed looks the same,
   and those days are left out too.
-- **Should a quiet road that reads zero all night, every night, be trusted?** Today it is, so rule 2
-  can fail for a counter that stops each night. README.md has the sizes. Higher floors at night
-  would catch more of those, and would lose lanes that really are empty. Choosing needs real counts.
+- **Should a quiet road that reads zero at the same hours on most days be trusted?** Today it is, by
+  day or night, so rule 2 can fail for a counter that keeps stopping. README.md has the sizes.
+  Higher floors would catch more of those, and would lose lanes that really are empty or gated. Or
+  the figure could stay, with a note when its group expects traffic in those hours. Choosing needs
+  real counts.
+- **Should a range depend on the season?** It pools the year's trials. With 20 made-up counters it
+  held the truth for 74% to 97% of a month's counts, and least often in summer. A range for each
+  season would have about a quarter of the trials.
+- **Should a start of 24:00 be refused?** `2026-05-04 24:00` is read as the next day's 00:00. It may
+  mean that the logger labels hours by their end, and then most of its sites come out unmatched.
 - **Does rule 6 cover a short count that has a permanent counter's name?** It's taken to be about
   the trials alone. `estimate` scales such a site like any other, by groups that include it.
 - **How alike is "similar"?** The spec gives no number. It's a tolerance that the user can change.
 - **Should bank and school holidays be left out of a short count?** The spec doesn't name them, so
-  they count as ordinary days, in the factors and in the error ranges alike.
+  they count as ordinary days, in the factors and in the error ranges alike. A Christmas week with
+  40% less traffic gets a figure that's about as much too low, with the usual range and no warning.
 - **Can one counter be a group?** With only a few counters it has to be. It gives figures, but no
-  error range, since there's no second counter to try it on.
+  error range, since there's no second counter to try it on. Two directions that are named as two
+  sites count as two counters, so they get a range, which leaves out how roads differ.
 
 ## Rules that must always hold
 1. A day is used only if it has exactly one count for each of its hours: 23 when the clocks go
    forward, 25 when they go back, and otherwise 24.
-2. A dead counter's zeros never count as an empty road.
+2. A dead counter's zeros never count as an empty road, in a figure or in judging another day.
 3. A gap in a permanent counter's year doesn't tilt its average toward the seasons that are left.
 4. Counters share a group only if each is like every other one in it.
 5. A short count is scaled by the group that it's most like. If it's like none, it's marked

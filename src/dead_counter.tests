@@ -67,6 +67,17 @@ test "a quieter road that reads zero from 22:00 to 06:00 every night passes as e
   expect dead_days((_, hour) => if hour is 6..=21 { 62 } else { 0 }).is_empty()
 }
 
+// So are these two.
+test "an hour that reads zero every day passes as empty, below 500 vehicles a day" {
+  (at_eight, dead) = each((59, 0), (60, 7))
+  found = dead_days((_, hour) => if hour == 17 { 0 } else if hour == 8 { at_eight } else { 20 })
+  expect found.size == dead
+}
+
+test "an evening that reads zero on both weekend days passes as empty on a quiet road" {
+  expect dead_days((on, hour) => if on.day >= 9 and hour >= 20 { 0 } else { 30 }).is_empty()
+}
+
 test "dead days don't lower what's expected of the others" {
   expect dead_days((on, hour) => if on.day <= 6 or (on.day == 8 and hour == 3) { 0 } else { 20 })
     == [4, 5, 6, 8]

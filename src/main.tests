@@ -2,7 +2,7 @@
 import time
 import server/scenarios { CommandResult, run_command, start_command, write_file }
 import ./roads { Road, commuter, visitor }
-import ./samples { dates, header, rows_with, whole_year }
+import ./samples { dates, first_weeks, header, rows_with, whole_year }
 
 fn with_tool(scene: fn()) { scenarios.run(main, autostart: false, scene) }
 
@@ -215,6 +215,53 @@ test "--year chooses the factors, and the short counts' year unless --counted do
       expect rows_from("estimate permanent.csv short.csv{options}")
         == ["{start},,no range: one counter in group"]
     }
+  })
+}
+
+// The vehicles in each hour, on a commuter road that has 1,000 a day.
+const per_thousand: [Int; 24] = [
+  10, 5, 5, 5, 5, 10, 30, 80, 90, 60, 50, 50, 50, 50, 55, 65, 85, 90, 65, 45, 35, 25, 20, 15,
+]
+
+// Such a road with `daily` vehicles a day, whose counter sometimes reads zero.
+fn rows_with_zeros(
+  name: Str,
+  counted: [time.Date],
+  daily: Int,
+  is_zero: fn(time.Date, Int) -> Bool,
+) -> Text {
+  rows_with(name, counted, (date, hour) => {
+    if is_zero(date, hour) { 0 } else { per_thousand[hour] * daily / 1000 }
+  })
+}
+
+fn write_one_counter() {
+  write_file("permanent.csv", header + rows_with_zeros("P", first_weeks(), 1000, (_, _) => false))
+}
+
+fn estimates_for(short_rows: Str) -> List<Text> {
+  write_one_counter()
+  write_file("short.csv", header + short_rows)
+  rows_from("estimate permanent.csv short.csv")
+}
+
+test "a counter that stops every night gives no figure" with scenarios {
+  with_tool(() => {
+    week = dates("2026-05-11", "2026-05-17")
+    healthy = rows_with_zeros("Healthy", week, 800, (_, _) => false)
+    night = rows_with_zeros("Night", week, 800, (_, hour) => hour >= 22 or hour < 6)
+    expect estimates_for(healthy + night) == [
+      "Healthy,2026,7,0,commuter,0.0%,800,,,no range: one counter in group",
+      "Night,2026,7,0,commuter,7.5%,,,,suspect zeros: 7.5% of traffic missing",
+    ]
+  })
+}
+
+test "a counter that stops in every rush hour gives no figure" with scenarios {
+  with_tool(() => {
+    rush = rows_with_zeros("Rush", dates("2026-05-12", "2026-05-14"), 400, (_, hour) => hour == 8)
+    expect estimates_for(rush)
+      == ["Rush,2026,3,0,commuter,9.0%,,,,suspect zeros: 9.0% of traffic missing"]
   })
 }
 

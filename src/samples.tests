@@ -42,6 +42,9 @@ pub const header = "site,start,count\n"
 
 pub fn whole_year() -> List<Date> { dates("2026-01-01", "2026-12-31") }
 
+// The fewest days that a permanent counter can be measured from.
+pub fn first_weeks() -> List<Date> { whole_year().filter(day => day.day <= 7) }
+
 pub fn is_near(found: F64, expected: F64, margin: F64) -> Bool {
   (found - expected).abs() <= margin
 }

@@ -4,11 +4,6 @@
 - **How is a dead counter told from a quiet lane?** The files have no fault flag, so it's judged by
   how many vehicles a run of zeros should have seen. A road that really was closed looks the same,
   and those days are left out too.
-- **Should a quiet road that reads zero at the same hours on most days be trusted?** Today it is, by
-  day or night, so rule 2 can fail for a counter that keeps stopping. README.md has the sizes.
-  Higher floors would catch more of those, and would lose lanes that really are empty or gated. Or
-  the figure could stay, with a note when its group expects traffic in those hours. Choosing needs
-  real counts.
 - **Should a range depend on the season?** It pools the year's trials. With 20 made-up counters it
   held the truth for 74% to 97% of a month's counts, and least often in summer. A range for each
   season would have about a quarter of the trials.
@@ -28,11 +23,14 @@
 1. A day is used only if it has exactly one count for each of its hours: 23 when the clocks go
    forward, 25 when they go back, and otherwise 24.
 2. A dead counter's zeros never count as an empty road, in a figure or in judging another day.
+   Zeros are told from an empty road by rule 7 and by the runs below, and README.md has the limits.
 3. A gap in a permanent counter's year doesn't tilt its average toward the seasons that are left.
 4. Counters share a group only if each is like every other one in it.
-5. A short count is scaled by the group that it's most like. If it's like none, it's marked
+5. A short count is only ever scaled by the group that it's most like. If it's like none, it's marked
    unmatched and gets no annual figure.
 6. When a permanent counter is treated as a short count, its own factors are never used to scale it.
+7. No road gets an annual figure when, going by its group, its zeros hide both 3% of its traffic
+   and ten vehicles a day.
 
 ## Other rules
 - The clocks are those of Europe/London, whatever the machine's zone is. Years run from 1848 to 9998.
@@ -57,6 +55,10 @@
 - A permanent counter that can't be measured gets a warning, and doesn't change the exit code.
 - All of a site's usable days in the year make one short count, even if they're months apart.
 - A count that's equally like two groups goes to the one that's listed first.
+- The missing share is rounded to a tenth of a percent, with a half going up, and is used rounded.
+  Days that are left out play no part in it.
+- It goes by the clock, and each day has its group's traffic for 24 hours. When the clocks go back,
+  01:00 counts once, and is a zero only if both read zero. The hour that they skip isn't a zero.
 - A day of 23 or 25 hours counts for its real total, and has the same factors as any Sunday.
 - A pretended count is one week from Monday to Sunday, cut down to the weekdays that the real count
   has. So a count of more than a week gets the range of a week, and one whose days fall on fewer

@@ -63,18 +63,18 @@ test "a road with a thousand vehicles a day isn't empty from 22:00 to 06:00 ever
 }
 
 // This is the limit that README.md warns of. If it moves, so should the warning.
-test "a quieter road that reads zero from 22:00 to 06:00 every night passes as empty" {
+test "a quieter road that reads zero from 22:00 to 06:00 every night keeps its days" {
   expect dead_days((_, hour) => if hour is 6..=21 { 62 } else { 0 }).is_empty()
 }
 
 // So are these two.
-test "an hour that reads zero every day passes as empty, below 500 vehicles a day" {
+test "an hour that reads zero every day spoils none, below 500 vehicles a day" {
   (at_eight, dead) = each((59, 0), (60, 7))
   found = dead_days((_, hour) => if hour == 17 { 0 } else if hour == 8 { at_eight } else { 20 })
   expect found.size == dead
 }
 
-test "an evening that reads zero on both weekend days passes as empty on a quiet road" {
+test "an evening that reads zero on both weekend days spoils neither on a quiet road" {
   expect dead_days((on, hour) => if on.day >= 9 and hour >= 20 { 0 } else { 30 }).is_empty()
 }
 

@@ -265,6 +265,102 @@ test "a counter that stops in every rush hour gives no figure" with scenarios {
   })
 }
 
+test "zeros cost a figure from 3.0% of the group's traffic" with scenarios {
+  with_tool(() => {
+    week = dates("2026-05-11", "2026-05-17")
+    at = rows_with_zeros("At", week, 800, (_, hour) => hour < 5)
+    under = rows_with_zeros("Under", week, 800, (date, hour) => {
+      hour < 5 and (Int(date.day), hour) != (12, 2)
+    })
+
+    expect estimates_for(at + under) == [
+      "At,2026,7,0,commuter,3.0%,,,,suspect zeros: 3.0% of traffic missing",
+      "Under,2026,7,0,commuter,2.9%,777,,,no range: one counter in group",
+    ]
+  })
+}
+
+test "the share is rounded before it's judged, and a half goes up" with scenarios {
+  with_tool(() => {
+    // Twenty nights have 3% of the traffic, and each hour that's counted takes off 0.025%.
+    counted = dates("2026-05-04", "2026-05-23")
+    (half, less) = (2, 3)
+    rows = [half, less].map(nights => rows_with_zeros("{nights}", counted, 800, (date, hour) => {
+      hour < 5 and not (hour == 4 and date.day < 4 + nights)
+    }))
+
+    expect estimates_for(rows.join("")).map(row => "{row.cut_last(',').1 else ""}")
+      == ["suspect zeros: 3.0% of traffic missing", "no range: one counter in group"]
+  })
+}
+
+test "zeros cost a figure from ten vehicles a day" with scenarios {
+  with_tool(() => {
+    // 4% of this lane's 250 vehicles is ten.
+    lane = [0, 0, 0, 0, 0, 0, 8, 21, 23, 16, 13, 13, 13, 13, 14, 17, 22, 24, 17, 12, 9, 6, 5, 4]
+    counted = dates("2026-05-12", "2026-05-14")
+    at = rows_with("At", counted, (_, hour) => lane[hour])
+    under = rows_with("Under", counted, (date, hour) => {
+      if date.day == 12 and hour == 12 { 12 } else { lane[hour] }
+    })
+
+    expect estimates_for(at + under) == [
+      "At,2026,3,0,commuter,4.1%,,,,suspect zeros: 4.0% of traffic missing",
+      "Under,2026,3,0,commuter,4.1%,250,,,no range: one counter in group",
+    ]
+  })
+}
+
+test "a repeated hour is a zero only if both are, and a skipped one isn't" with scenarios {
+  with_tool(() => {
+    (spring, autumn) = (dates("2026-03-27", "2026-03-29"), dates("2026-10-23", "2026-10-25"))
+    twice = "One,2026-10-25 01:00,0\n".repeat(2)
+    counts = each((0, 4), (4, 0))
+    one = rows_with_zeros("One", autumn, 800, (_, hour) => hour < 5)
+      .replace(twice, "One,2026-10-25 01:00,{counts.0}\nOne,2026-10-25 01:00,{counts.1}\n")
+    both = rows_with_zeros("Both", autumn, 800, (_, hour) => hour < 5)
+    skipped = rows_with_zeros("Spring", spring, 800, (_, hour) => hour < 5)
+    expect estimates_for(both + one + skipped) == [
+      "Both,2026,3,0,commuter,3.0%,,,,suspect zeros: 3.0% of traffic missing",
+      "One,2026,3,0,commuter,2.8%,777,,,no range: one counter in group",
+      "Spring,2026,3,0,commuter,3.0%,776,,,no range: one counter in group",
+    ]
+  })
+}
+
+test "zeros don't matter in a day that's left out, or a count with no group" with scenarios {
+  with_tool(() => {
+    gated = rows_with_zeros("Gated", dates("2026-05-12", "2026-05-14"), 200, (_, hour) => {
+      hour is not 7..=18
+    })
+
+    outage = rows_with_zeros("Outage", dates("2026-05-11", "2026-05-15"), 800, (date, hour) => {
+      date.day == 13 and hour is 7..=18
+    })
+
+    short = rows_with_zeros("Short", dates("2026-05-12", "2026-05-13"), 800, (_, hour) => {
+      hour >= 22 or hour < 6
+    })
+
+    expect estimates_for(gated + outage + short) == [
+      "Gated,2026,3,0,unmatched,21.0%,,,,resembles no group",
+      "Outage,2026,4,1,commuter,0.0%,800,,,no range: one counter in group",
+      "Short,2026,2,0,,,,,,under 3 usable days in 2026",
+    ]
+  })
+}
+
+test "a permanent counter that stops every night keeps its figure and its trials" with scenarios {
+  with_tool(() => {
+    healthy = rows_with_zeros("P", whole_year(), 1000, (_, _) => false)
+    night = rows_with_zeros("Q", whole_year(), 800, (_, hour) => hour >= 22 or hour < 6)
+    write_file("permanent.csv", header + healthy + night)
+    expect rows_from("groups permanent.csv")
+      == ["commuter,P,2026,365,1000", "commuter,Q,2026,365,740"]
+    expect rows_from("errors permanent.csv") == ["commuter,2,102,102,0,0,0.0%,0.0%,"]
+  })
+}
+
 test "a reader that goes away ends the command with 141" with scenarios {
   with_tool(() => {
     write_file("empty.csv", header)

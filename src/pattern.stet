@@ -40,6 +40,9 @@ pub fn Pattern.factor(self, date: Date) -> F64 {
   @month_factors[date.month - 1] * @weekday_factors[date.weekday() - 1]
 }
 
+// The traffic in each hour of the clock, on this date's weekday in its month.
+pub fn Pattern.hours_on(self, date: Date) -> [F64; 24] { @hours[kind_of(date)] }
+
 // Each pattern has the same weight, however busy its road is.
 pub fn mean(patterns: [Pattern]) -> Pattern {
   require not patterns.is_empty()

@@ -2,11 +2,12 @@
 
 import ./clock { Year }
 import ./counters { Gap }
-import ./days { Flaw, Site }
+import ./days { Day, Flaw, Site }
 import ./expansion { Expansion }
 import ./groups { Group }
 import ./shape { Difference }
 import ./sheet { Sheet, numbers, words }
+import ./suspect_zeros
 import ./trials { Trial, Weekdays }
 
 const weekday_names: [Str; 7] = [
@@ -74,13 +75,19 @@ pub fn factor_sheet(groups: [Group]) -> Sheet {
   Sheet { columns: [words("period")] + groups.map(group => numbers(group.name)), rows }
 }
 
-// Whether a row's group and figures are those that this expansion allows.
-spec fn shows(row: [Text], found: Expansion, groups: [Group]) -> Bool {
+// Whether a row's group and figures are those that this expansion of these days allows.
+spec fn shows(row: [Text], days: [Day], found: Expansion, groups: [Group]) -> Bool {
   row.size == 10 and match found {
     :too_few_days => row[4] == "" and row[6..9].all(cell => cell == "")
     :unmatched(_) => row[4] == "unmatched" and row[6..9].all(cell => cell == "")
-    :matched(group, _, aadt) =>
-      group < groups.size and row[4] == groups[group].name and row[6] == aadt.to_fixed(0)
+    :matched(group, _, aadt) => group < groups.size and row[4] == groups[group].name and {
+      missing = suspect_zeros.missing_share(days, groups[group].pattern)
+      if suspect_zeros.is_too_much(missing, days) {
+        row[6..9].all(cell => cell == "")
+      } else {
+        row[6] == aadt.to_fixed(0)
+      }
+    }
   }
 }
 
@@ -88,14 +95,15 @@ pub fn estimate_sheet(sites: [Site], year: Year, groups: [Group], tolerance: Dif
   claim result.columns[4].title == "group" and result.columns[6].title == "aadt"
   claim result.rows.size == sites.size and every at, site in sites {
     found = expansion.expand(site.days_in(year), groups.map(group => group.pattern), tolerance)
-    shows(result.rows[at], found, groups) and result.rows[at][0] == site.name
+    shows(result.rows[at], site.days_in(year), found, groups) and result.rows[at][0] == site.name
   }
 
   patterns = groups.map(group => group.pattern)
   var rows = List<List<Text>>(), known_trials = Map<Weekdays, List<Trial>>()
   for done, site in sites {
     invariant rows.size == done and every at in 0..done {
-      shows(rows[at], expansion.expand(sites[at].days_in(year), patterns, tolerance), groups)
+      counted = sites[at].days_in(year)
+      shows(rows[at], counted, expansion.expand(counted, patterns, tolerance), groups)
         and rows[at][0] == sites[at].name
     }
 
@@ -104,6 +112,11 @@ pub fn estimate_sheet(sites: [Site], year: Year, groups: [Group], tolerance: Dif
     cells: List<Text> = match expansion.expand(usable, patterns, tolerance) {
       :too_few_days => ["", "", "", "", "", "under {expansion.least_days} usable days in {year}"]
       :unmatched(nearest) => ["unmatched", "{nearest}%", "", "", "", "resembles no group"]
+      :matched(group, difference, _)
+          if suspect_zeros.find(usable, patterns[group]) is some(share) => {
+        note = "suspect zeros: {share}% of traffic missing"
+        [groups[group].name, "{difference}%", "", "", "", note]
+      }
       :matched(group, difference, aadt) => {
         weekdays = trials.weekdays_of(usable)
         tried =

@@ -40,5 +40,10 @@ pub fn difference(first: [F64], second: [F64]) -> Difference {
     apart += (traffic / first_total - second[at] / second_total).abs()
   }
 
-  Difference.units((apart / 2.0 * 1000.0).round().to_int() else panic("each has some traffic"))
+  as_percent(apart / 2.0)
+}
+
+// Rounds to a tenth of a percent.
+pub fn as_percent(share: F64) -> Difference {
+  Difference.units((share * 1000.0).round().to_int() else panic("it's a share of some traffic"))
 }

@@ -101,6 +101,16 @@ def expand(days, patterns, tolerance):
     return group if apart <= tolerance else None, apart, sum(map(sum, days.values())) / factors
 
 
+def zeros_note(days, pattern):
+    """The note for a count whose zeros hide too much of its group's traffic, or else None."""
+    skipped = date(2026, 3, 29), 1
+    missing = sum(pattern.levels[kind(day)][hour] for day in days for hour in HOURS
+                  if days[day][hour] == 0 and (day, hour) != skipped)
+    tenths = round(1000 * missing / sum(sum(pattern.levels[kind(day)]) for day in days))
+    if tenths >= 30 and tenths * sum(map(sum, days.values())) >= 1000 * 10 * len(days):
+        return f"suspect zeros: {tenths / 10}% of traffic missing"
+
+
 def run_trials(groups, weekdays, tolerance):
     """Each trial's own group, the group that it was assigned to, and truth over estimate."""
     for own, members in enumerate(groups):
@@ -162,7 +172,9 @@ def compare(counters, roads, tolerance):
     for row, (name, days) in zip(estimates, roads.items(), strict=True):
         group, apart, aadt = expand(days, patterns, tolerance)
         cells = [name, len(days), "unmatched" if group is None else names[group], f"{apart}%"]
-        if group is not None:
+        if group is not None and (note := zeros_note(days, patterns[group])):
+            assert row["note"] == note, (row, note)
+        elif group is not None:
             weekdays = frozenset(day.weekday() for day in days)
             if weekdays not in trials:
                 trials[weekdays] = list(run_trials(groups, weekdays, tolerance))

@@ -361,6 +361,41 @@ test "a permanent counter that stops every night keeps its figure and its trials
   })
 }
 
+const labelled_by_end = "the start is 24:00, but each time must be when the hour begins"
+
+test "a file that labels hours by their end is refused, by every command" with scenarios {
+  with_tool(() => {
+    write_one_counter()
+    var rows = ""
+    for day in dates("2026-05-12", "2026-05-15") {
+      for hour, vehicles in per_thousand {
+        rows.add("Ends,{day} {(hour + 1).zero_pad(2)}:00,{vehicles * 800 / 1000}\n")
+      }
+    }
+
+    write_file("ends.csv", header + rows)
+    for arguments in [
+      "estimate permanent.csv ends.csv",
+      "estimate ends.csv permanent.csv",
+      "groups ends.csv",
+      "factors ends.csv",
+      "errors ends.csv",
+      "days permanent.csv ends.csv",
+    ] {
+      expect run_command(arguments)
+        == CommandResult { exit_code: 1, stderr: "aadt: ends.csv: line 25: {labelled_by_end}\n" }
+    }
+  })
+}
+
+test "24:00 is refused even with seconds, an offset and a blank count" with scenarios {
+  with_tool(() => {
+    write_file("gmt.csv", header + "A,2026-07-01T23:00:00Z,12\nA,2026-07-01T24:00:00Z,\n")
+    expect run_command("days gmt.csv")
+      == CommandResult { exit_code: 1, stderr: "aadt: gmt.csv: line 3: {labelled_by_end}\n" }
+  })
+}
+
 test "a reader that goes away ends the command with 141" with scenarios {
   with_tool(() => {
     write_file("empty.csv", header)

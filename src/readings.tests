@@ -68,6 +68,62 @@ test "any date and hour is stored or refused" (day: Date, hour: time.Hour, is_ut
   expect readings.sites["a"].size == 1
 }
 
+// Ways to write an hour on 24 January 2024, when Wales was on GMT.
+fn spellings(hour: Str) -> List<Text> {
+  var all: List<Text> = ["24/01/2024 {hour}:00", "24/1/2024 \u{a0}{hour}:00", "24/01/2024{hour}:00"]
+  for offset in ["", "Z", "+00:00", "+0000", "+00", "Z[Europe/London]"] {
+    for day in ["2024-01-24T", "2024-01-24t", "2024-01-24 ", "2024-W04-3T", "2024-024T"] {
+      for rest in ["", ":00", ":00:00", ":00:00.000"] { all.push("{day}{hour}{rest}{offset}") }
+    }
+
+    for day in ["20240124T", "2024W043T", "2024024T"] {
+      for rest in ["", "00", "0000"] { all.push("{day}{hour}{rest}{offset}") }
+    }
+  }
+
+  all
+}
+
+fn problem_with(start: Str, count: Str) -> Text {
+  _ = parse("site,start,count\na,{start},{count}") catch e { return e.problem }
+  ""
+}
+
+const labelled_by_end = "the start is 24:00, but each time must be when the hour begins"
+
+test "however a start is written, it's filed under the day and hour that it names, or refused" {
+  for hour in 0..24 {
+    for start in spellings(hour.zero_pad(2)) {
+      expect day_from("2024-01-24", "a,{start},7").slots[hour] == 7
+    }
+  }
+
+  for start in spellings("24") {
+    for count in ["7", ""] {
+      expect (start, problem_with(start, count)) == (start, labelled_by_end)
+    }
+  }
+}
+
+test "24:00 is named even if the start has something else wrong" {
+  start = each(
+    "15/05/2026 24:00:00",
+    "15/05/2026 24:00Z",
+    "15/05/2026 24:00:00 +01:00",
+    "2026-05-15T24:00+05:30",
+    "9998-12-31 24:00",
+  )
+  expect problem_with(start, "7") == labelled_by_end
+}
+
+test "a 24 that isn't the hour isn't taken for 24:00" {
+  expect problem_with(each("2024-01-24", "20240124", "2026-05-15T01:24+00:24"), "7") == ""
+  expect problem_with(each("2026-05-15 08:24:00", "2026-05-15 00:00:24"), "7")
+    == Problem.not_on_the_hour.message
+  expect problem_with(each("Sun 24/05/2026 08:00", "2026-05-15T08:00+24:00"), "7")
+    == Problem.bad_time.message
+}
+
 // Only three bytes of its heading are used, so it may repeat another, but never one that's read.
 data OtherColumn { position: u8, heading: Text, cell: Text }
 

@@ -7,8 +7,6 @@
 - **Should a range depend on the season?** It pools the year's trials. With 20 made-up counters it
   held the truth for 74% to 97% of a month's counts, and least often in summer. A range for each
   season would have about a quarter of the trials.
-- **Should a start of 24:00 be refused?** `2026-05-04 24:00` is read as the next day's 00:00. It may
-  mean that the logger labels hours by their end, and then most of its sites come out unmatched.
 - **Does rule 6 cover a short count that has a permanent counter's name?** It's taken to be about
   the trials alone. `estimate` scales such a site like any other, by groups that include it.
 - **How alike is "similar"?** The spec gives no number. It's a tolerance that the user can change.
@@ -31,6 +29,7 @@
 6. When a permanent counter is treated as a short count, its own factors are never used to scale it.
 7. No road gets an annual figure when, going by its group, its zeros hide both 3% of its traffic
    and ten vehicles a day.
+8. A file with a start of 24:00 never gives a table.
 
 ## Other rules
 - The clocks are those of Europe/London, whatever the machine's zone is. Years run from 1848 to 9998.

@@ -17,7 +17,7 @@ pub type Position =
   | skipped               // The clocks went forward, and never showed this time.
 
 pub data Stamp { date: Date, position: Position }
-pub type BadTime = unreadable | not_on_the_hour
+pub type BadTime = unreadable | not_on_the_hour | end_of_day
 
 pub fn hours_in(date: Date) -> Int {
   next = date.plus_days(1) else panic("a counted day has a next day")
@@ -37,8 +37,22 @@ fn slot_of(date: Date, moment: Moment) -> Int {
   (moment - wales.start_of_day(date)).seconds() / 3600
 }
 
+const time_separators = ascii_set("Tt ")
+
+// Whether the time is written as 24:00. Only the text can tell, since ISO 8601 reads it as the next
+// day's 00:00.
+fn is_end_of_day(text: Str) -> Bool {
+  (before, after) = text.cut(':')
+  if before.ends_with("24") and after is some(minutes) and minutes.starts_with("00") { return true }
+
+  // ISO 8601 needs no colon, as in 20260515T2400Z.
+  at = text.find_in(time_separators) else return false
+  text[at + 1..].starts_with("24") and zone.parse_iso8601(text) is not none
+}
+
 // Reads the time at which an hour starts. One with no offset is what the clocks in Wales showed.
 pub fn read_stamp(text: Str) -> Stamp {
+  if is_end_of_day(text) { fail BadTime.end_of_day }
   parsed =
     zone.parse_iso8601(text) else zone.parse("%d/%m/%Y %H:%M", text) else fail BadTime.unreadable
   local = if parsed.offset is none {

@@ -59,6 +59,7 @@ table Problem     | message: Str {
   no_site         | "the site has no name"
   bad_time        | "the start isn't a time such as 2026-03-02 08:00"
   not_on_the_hour | "the start isn't on the hour"
+  end_of_day      | "the start is 24:00, but each time must be when the hour begins"
   bad_count       | "the count isn't blank or a whole number from 0 to 1,000,000"
 }
 
@@ -77,6 +78,7 @@ fn Readings.add_row(edit self, site: Str, start: Str, count: Str) {
     fail match e {
       :unreadable => Problem.bad_time
       :not_on_the_hour => Problem.not_on_the_hour
+      :end_of_day => Problem.end_of_day
     }
   }
 

@@ -1,21 +1,7 @@
 # Notes
 
 ## Open questions about the spec
-- **How is a dead counter told from a quiet lane?** The files have no fault flag, so it's judged by
-  how many vehicles a run of zeros should have seen. A road that really was closed looks the same,
-  and those days are left out too.
-- **Should a range depend on the season?** It pools the year's trials. With 20 made-up counters it
-  held the truth for 74% to 97% of a month's counts, and least often in summer. A range for each
-  season would have about a quarter of the trials.
-- **Does rule 6 cover a short count that has a permanent counter's name?** It's taken to be about
-  the trials alone. `estimate` scales such a site like any other, by groups that include it.
-- **How alike is "similar"?** The spec gives no number. It's a tolerance that the user can change.
-- **Should bank and school holidays be left out of a short count?** The spec doesn't name them, so
-  they count as ordinary days, in the factors and in the error ranges alike. A Christmas week with
-  40% less traffic gets a figure that's about as much too low, with the usual range and no warning.
-- **Can one counter be a group?** With only a few counters it has to be. It gives figures, but no
-  error range, since there's no second counter to try it on. Two directions that are named as two
-  sites count as two counters, so they get a range, which leaves out how roads differ.
+None.
 
 ## Rules that must always hold
 1. A day is used only if it has exactly one count for each of its hours: 23 when the clocks go
@@ -26,7 +12,7 @@
 4. Counters share a group only if each is like every other one in it.
 5. A short count is only ever scaled by the group that it's most like. If it's like none, it's marked
    unmatched and gets no annual figure.
-6. When a permanent counter is treated as a short count, its own factors are never used to scale it.
+6. When a trial treats a permanent counter as a short count, its own factors never scale it.
 7. No road gets an annual figure when, going by its group, its zeros hide both 3% of its traffic
    and ten vehicles a day.
 8. A file with a start of 24:00 never gives a table.
@@ -37,7 +23,7 @@
   added together first, or named as two sites.
 - A file with two columns called site, start or count is refused. Other headings may repeat.
 - A run of zeros is dead if 10 or more vehicles were expected in it. It spoils every day it touches.
-  A missing hour ends a run.
+  A missing hour ends a run. A road that really was closed looks the same, and loses those days too.
 - An hour is expected to carry the site's median for that hour, over the other working days or
   weekend days within 14 days, leaving out days with no traffic at all. Of two middle counts, it's
   the higher.
@@ -48,11 +34,15 @@
 - A permanent counter needs a usable day for every weekday of every month. A missing day is taken
   to be the mean of the same weekday in its month.
 - The closest counters are grouped first. Each member has the same weight in its group's factors.
+- One counter may be a group. It gives figures, but no range.
 - A group is called "summer visitor" if July and August average 1.25 or more, or else "weekend
   leisure" if its weekend averages 1.1 or more, or else "commuter" if both rush hours are a fifth
   busier than midday, or else "general". A name that's taken gets a number.
 - A permanent counter that can't be measured gets a warning, and doesn't change the exit code.
 - All of a site's usable days in the year make one short count, even if they're months apart.
+- A short count that has a permanent counter's name is scaled like any other, by groups that include
+  that counter.
+- Bank and school holidays are ordinary days, in the factors, the short counts and the ranges alike.
 - A count that's equally like two groups goes to the one that's listed first.
 - The missing share is rounded to a tenth of a percent, with a half going up, and is used rounded.
   Days that are left out play no part in it.

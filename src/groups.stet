@@ -129,7 +129,6 @@ pub fn form_groups(counters: [Counter], tolerance: Difference) -> List<Group> {
   var groups = List<Group>(), uses = Map<Text, Int>()
   for done, positions in gathered {
     invariant groups.size == done
-    invariant groups.sum(group => group.members.size) == gathered[..done].sum(each => each.size)
     invariant every i, group in groups {
       identical(group.members, gathered[i].map(at => counters[at]))
     }

@@ -10,8 +10,8 @@ None.
    Zeros are told from an empty road by rule 7 and by the runs below, and README.md has the limits.
 3. A gap in a permanent counter's year doesn't tilt its average toward the seasons that are left.
 4. Counters share a group only if each is like every other one in it.
-5. A short count is only ever scaled by the group that it's most like. If it's like none, it's marked
-   unmatched and gets no annual figure.
+5. A short count is only ever scaled by the group that it's most like. If it's like none, it's
+   marked unmatched and gets no annual figure.
 6. When a trial treats a permanent counter as a short count, its own factors never scale it.
 7. No road gets an annual figure when, going by its group, its zeros hide both 3% of its traffic
    and ten vehicles a day.
@@ -20,7 +20,7 @@ None.
 ## Other rules
 - The clocks are those of Europe/London, whatever the machine's zone is. Years run from 1848 to 9998.
 - An hour that's given twice spoils its day, even if the counts agree. Two directions have to be
-  added together first, or named as two sites.
+  added together first, or named as two sites. Two site names are two counters.
 - A file with two columns called site, start or count is refused. Other headings may repeat.
 - A run of zeros is dead if 10 or more vehicles were expected in it. It spoils every day it touches.
   A missing hour ends a run. A road that really was closed looks the same, and loses those days too.

@@ -12,10 +12,14 @@ None.
 4. Counters share a group only if each is like every other one in it.
 5. A short count is only ever scaled by the group that it's most like. If it's like none, it's
    marked unmatched and gets no annual figure.
-6. When a trial treats a permanent counter as a short count, its own factors never scale it.
+6. When a trial treats a permanent counter as a short count, its own factors and its own days never
+   scale it.
 7. No road gets an annual figure when, going by its group, its zeros hide both 3% of its traffic
-   and ten vehicles a day.
+   and ten vehicles a day. With `--same-days`, that's judged on its shared days alone.
 8. A file with a start of 24:00 never gives a table.
+9. With `--same-days`, a figure rests only on dates that both the road and a counter in its group
+   can use, and on three or more of them. It never falls back on month and weekday factors.
+10. `--same-days` changes no group and no match, and plays no part in any answer unless it's given.
 
 ## Other rules
 - The clocks are those of Europe/London, whatever the machine's zone is. Years run from 1848 to 9998.
@@ -42,15 +46,26 @@ None.
 - All of a site's usable days in the year make one short count, even if they're months apart.
 - A short count that has a permanent counter's name is scaled like any other, by groups that include
   that counter.
-- Bank and school holidays are ordinary days, in the factors, the short counts and the ranges alike.
+- Bank and school holidays are ordinary days in grouping and matching. Without `--same-days`, they
+  are in the factors, the figures and the ranges too.
 - A count that's equally like two groups goes to the one that's listed first.
 - The missing share is rounded to a tenth of a percent, with a half going up, and is used rounded.
   Days that are left out play no part in it.
 - It goes by the clock, and each day has its group's traffic for 24 hours. When the clocks go back,
   01:00 counts once, and is a zero only if both read zero. The hour that they skip isn't a zero.
-- A day of 23 or 25 hours counts for its real total, and has the same factors as any Sunday.
+- A day of 23 or 25 hours counts for its real total, and has the same month and weekday factors as
+  any Sunday.
 - A pretended count is one week from Monday to Sunday, cut down to the weekdays that the real count
   has. So a count of more than a week gets the range of a week, and one whose days fall on fewer
-  than three different weekdays gets no range.
+  than three different weekdays gets no range. With `--same-days`, it goes by the shared days.
 - In a trial the groups stay as they are, except that the counter is taken out of its own.
 - A range needs 20 trials that were assigned to its group, and is stretched to hold the estimate.
+- Day factors are used unrounded. A counter that can't be measured in the factors' year is in no
+  group, so its days make no day factor in any year.
+- With `--same-days`, a count is matched on all of its usable days, shared or not. If its group has
+  too few of those days, it isn't passed to another group that has them.
+- With `--same-days`, trials come only from the factors' year. A matched one is dropped if any of
+  its days has no day factor without its own counter, and is in no column of `errors`. An unmatched
+  one still counts.
+- With `--same-days` and `--counted`, `year` shows the factors' year, but the note for under three
+  usable days names the year that was counted.

@@ -18,6 +18,18 @@ fn Group.new(name: Str, take members: List<Counter>) -> Group {
   Group { name, pattern: pattern.mean(members.map(member => member.pattern)), members }
 }
 
+// The group as if this counter had never been there, or none if it's the only member.
+pub fn Group.without(self, site: Str) -> Group? {
+  claim (result is none) == @members.all(member => member.name == site)
+  claim if result is some(rest) {
+    identical(rest.members, @members.filter(member => member.name != site))
+      and every other in rest.members { other.name != site }
+  }
+
+  others = @members.filter(member => member.name != site)
+  if others.is_empty() { none } else { Group(@name, others) }
+}
+
 // `labels` gives each counter's group, and `apart` the difference between each two counters.
 spec fn groups_are_alike(labels: [Int], apart: [List<Difference>], tolerance: Difference) -> Bool {
   labels.size == apart.size and every a in 0..labels.size {

@@ -102,7 +102,7 @@ spec fn chosen_tolerance(command: Command) -> Difference? {
 fn run(command: Command) -> Sheet {
   // The user's tolerance is the only one, for groups, short counts and trials alike.
   claim before groups.form_groups(_, used) { chosen_tolerance(command) == used }
-  claim before expansion.expand(_, _, used) { chosen_tolerance(command) == used }
+  claim before expansion.assign(_, _, used) { chosen_tolerance(command) == used }
 
   match command {
     :estimate(permanent, short, options) => {

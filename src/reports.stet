@@ -3,7 +3,7 @@
 import ./clock { Year }
 import ./counters { Gap }
 import ./days { Day, Flaw, Site }
-import ./expansion { Expansion }
+import ./expansion { Assignment }
 import ./groups { Group }
 import ./shape { Difference }
 import ./sheet { Sheet, numbers, words }
@@ -75,17 +75,17 @@ pub fn factor_sheet(groups: [Group]) -> Sheet {
   Sheet { columns: [words("period")] + groups.map(group => numbers(group.name)), rows }
 }
 
-// Whether a row's group and figures are those that this expansion of these days allows.
-spec fn shows(row: [Text], days: [Day], found: Expansion, groups: [Group]) -> Bool {
+// Whether a row's group and figures are those that this assignment of these days allows.
+spec fn shows(row: [Text], days: [Day], found: Assignment, groups: [Group]) -> Bool {
   row.size == 10 and match found {
     :too_few_days => row[4] == "" and row[6..9].all(cell => cell == "")
     :unmatched(_) => row[4] == "unmatched" and row[6..9].all(cell => cell == "")
-    :matched(group, _, aadt) => group < groups.size and row[4] == groups[group].name and {
+    :matched(group, _) => group < groups.size and row[4] == groups[group].name and {
       missing = suspect_zeros.missing_share(days, groups[group].pattern)
       if suspect_zeros.is_too_much(missing, days) {
         row[6..9].all(cell => cell == "")
       } else {
-        row[6] == aadt.to_fixed(0)
+        row[6] == expansion.scale(days, groups[group]).to_fixed(0)
       }
     }
   }
@@ -94,7 +94,7 @@ spec fn shows(row: [Text], days: [Day], found: Expansion, groups: [Group]) -> Bo
 pub fn estimate_sheet(sites: [Site], year: Year, groups: [Group], tolerance: Difference) -> Sheet {
   claim result.columns[4].title == "group" and result.columns[6].title == "aadt"
   claim result.rows.size == sites.size and every at, site in sites {
-    found = expansion.expand(site.days_in(year), groups.map(group => group.pattern), tolerance)
+    found = expansion.assign(site.days_in(year), groups.map(group => group.pattern), tolerance)
     shows(result.rows[at], site.days_in(year), found, groups) and result.rows[at][0] == site.name
   }
 
@@ -103,21 +103,21 @@ pub fn estimate_sheet(sites: [Site], year: Year, groups: [Group], tolerance: Dif
   for done, site in sites {
     invariant rows.size == done and every at in 0..done {
       counted = sites[at].days_in(year)
-      shows(rows[at], counted, expansion.expand(counted, patterns, tolerance), groups)
+      shows(rows[at], counted, expansion.assign(counted, patterns, tolerance), groups)
         and rows[at][0] == sites[at].name
     }
 
     usable = site.days_in(year)
     unused = site.days.size + site.left_out.size - usable.size
-    cells: List<Text> = match expansion.expand(usable, patterns, tolerance) {
+    cells: List<Text> = match expansion.assign(usable, patterns, tolerance) {
       :too_few_days => ["", "", "", "", "", "under {expansion.least_days} usable days in {year}"]
       :unmatched(nearest) => ["unmatched", "{nearest}%", "", "", "", "resembles no group"]
-      :matched(group, difference, _)
-          if suspect_zeros.find(usable, patterns[group]) is some(share) => {
+      :matched(group, difference) if suspect_zeros.find(usable, patterns[group]) is some(share) => {
         note = "suspect zeros: {share}% of traffic missing"
         [groups[group].name, "{difference}%", "", "", "", note]
       }
-      :matched(group, difference, aadt) => {
+      :matched(group, difference) => {
+        aadt = expansion.scale(usable, groups[group])
         weekdays = trials.weekdays_of(usable)
         tried =
           known_trials.get_or_insert_by(weekdays, () => trials.run(groups, weekdays, tolerance))

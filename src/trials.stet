@@ -6,7 +6,6 @@ import ./counters { Counter }
 import ./days { Day }
 import ./expansion
 import ./groups { Group }
-import ./pattern { Pattern }
 import ./shape { Difference }
 
 // A range leaves out one trial in 20 at each end, which means little with fewer than that.
@@ -24,29 +23,6 @@ pub fn weekdays_of(days: [Day]) -> Weekdays {
 // One pretended count. `ratio` is the true annual average over the estimate.
 pub type Outcome = unmatched | matched(group: Size, ratio: F64)
 pub data Trial { site: Text, outcome: Outcome }
-
-fn members_except(group: Group, site: Str) -> List<Counter> {
-  claim every other in result { other.name != site }
-  claim result.size == group.members.count(member => member.name != site)
-
-  group.members.filter(member => member.name != site)
-}
-
-// The group's pattern if this counter had never been there, or none if it's the only member.
-fn pattern_without(group: Group, site: Str) -> Pattern? {
-  claim (result is none) == group.members.all(member => member.name == site)
-  claim if result is some(found) {
-    identical(
-      found,
-      pattern.mean(
-        group.members.filter(member => member.name != site).map(member => member.pattern)
-      ),
-    )
-  }
-
-  others = members_except(group, site)
-  if others.is_empty() { none } else { pattern.mean(others.map(member => member.pattern)) }
-}
 
 // The counter's days on these weekdays, for each week from Monday in which all of them are usable.
 fn brief_counts(counter: Counter, weekdays: Weekdays) -> List<List<Day>> {
@@ -68,7 +44,7 @@ spec fn is_scaled_by_others(
   trial.site == counter.name
     and if trial.outcome is :matched(group, ratio) {
       group < all.size
-        and pattern_without(all[group], counter.name) is some(others)
+        and all[group].without(counter.name) is some(others)
         and any days in brief_counts(counter, weekdays) {
           identical(ratio, counter.annual_average / expansion.scale(days, others))
         }
@@ -86,32 +62,35 @@ fn try_counter(
   claim every trial in result { is_scaled_by_others(trial, counter, all, weekdays) }
 
   // Its own pattern has no part in choosing the group either.
-  claim before expansion.expand(_, offered, allowed) {
+  claim before expansion.assign(_, offered, allowed) {
     allowed == tolerance and every candidate in offered {
       any group in all {
-        identical(pattern_without(group, counter.name), some(candidate))
+        group.without(counter.name) is some(rest) and identical(rest.pattern, candidate)
       }
     }
   }
 
-  var patterns = List<Pattern>(), positions = List<Size>()
+  var others = List<Group>(), positions = List<Size>()
   for at, group in all {
-    invariant patterns.size == positions.size
+    invariant others.size == positions.size
     invariant every i, position in positions {
-      position < all.size
-        and identical(pattern_without(all[position], counter.name), some(patterns[i]))
+      position < all.size and identical(all[position].without(counter.name), some(others[i]))
     }
 
-    patterns.push(pattern_without(group, counter.name) else continue)
+    others.push(group.without(counter.name) else continue)
     positions.push(at)
   }
 
+  patterns = others.map(group => group.pattern)
   var trials = List<Trial>()
   for days in brief_counts(counter, weekdays) {
-    outcome: Outcome = match expansion.expand(days, patterns, tolerance) {
+    outcome: Outcome = match expansion.assign(days, patterns, tolerance) {
       :too_few_days => continue
       :unmatched(_) => :unmatched
-      :matched(at, _, estimate) => :matched(positions[at], counter.annual_average / estimate)
+      :matched(at, _) => {
+        estimate = expansion.scale(days, others[at])
+        :matched(positions[at], counter.annual_average / estimate)
+      }
     }
 
     trials.push(Trial { site: counter.name, outcome })

@@ -10,6 +10,9 @@ pub type Counter {
   pub readonly days: List<Day>,
   pub readonly annual_average: F64,
   pub readonly pattern: Pattern,
+
+  // Each usable day's total over the annual average. Unlike `days`, this has those of any year.
+  pub readonly levels: Map<Date, F64>,
 }
   // No season and no weekday is missing from its average.
   claim every kind in 0..kinds_of_day { @days.any(day => kind_of(day.date) == kind) }
@@ -38,6 +41,14 @@ pub fn measure(site: Site, year: Year) -> Counter {
   claim succeeds
     == every kind in 0..kinds_of_day { site.days_in(year).any(day => kind_of(day.date) == kind) }
   claim if succeeds { result.days == site.days_in(year) }
+  claim if succeeds {
+    (every day in site.days { result.levels.has(day.date) })
+      and every date, level in result.levels {
+        any day in site.days {
+          day.date == date and identical(level, F64(day.total()) / result.annual_average)
+        }
+      }
+  }
 
   days = site.days_in(year)
   for kind in 0..kinds_of_day {
@@ -50,12 +61,13 @@ pub fn measure(site: Site, year: Year) -> Counter {
 
   dates = dates_in(year)
   annual_average = dates.sum(date => means[kind_of(date)].sum()) / F64(dates.size)
-  var levels = means
-  for edit hours in levels {
+  var hourly = means
+  for edit hours in hourly {
     for edit level in hours { level /= annual_average }
   }
 
-  Counter { name: site.name, days, annual_average, pattern: Pattern(levels) }
+  levels = Map.of(site.days, day => (day.date, F64(day.total()) / annual_average))
+  Counter { name: site.name, days, annual_average, pattern: Pattern(hourly), levels }
 }
 
 // The year with the most usable days, or the later one in a tie.

@@ -23,13 +23,19 @@ data Options {
 type Command =
   | estimate(permanent: cli.File, short: Files, Estimating)  // scale each short count to a year
   | groups(permanent: cli.File, Grouping)  // list each permanent counter's group and AADT
-  | factors(permanent: cli.File, Grouping)  // list each group's weekday and month factors
+  | factors(permanent: cli.File, Scaling)  // list each group's weekday and month, or day, factors
   | errors(permanent: cli.File, Grouping)  // show how well one week predicts a permanent counter
   | days(files: Files)  // list each day's total, or why the day can't be used
 
 data Grouping {
   year: Year?,  // the year of the factors, if not the one with the most usable days
   tolerance: Tolerance = default_tolerance,  // how far apart two patterns may be and still be alike
+}
+
+data Scaling {
+  year: Year?,  // the year of the factors, if not the one with the most usable days
+  tolerance: Tolerance = default_tolerance,  // how far apart two patterns may be and still be alike
+  same_days: Bool,  // go by what the permanent counters saw on each date
 }
 
 data Estimating {
@@ -50,6 +56,7 @@ Estimating is cli.Cli {
 }
 
 Grouping is cli.Cli { year as "--year YEAR", tolerance as "--tolerance PERCENT" }
+Scaling is cli.Cli { year as "--year YEAR", tolerance as "--tolerance PERCENT" }
 
 type Failure { exit_code: u8, message: Text }
 
@@ -69,9 +76,9 @@ fn read_sites(files: [cli.File]) -> List<Site> {
 }
 
 // A counter that can't be measured is reported, and the run goes on without it.
-fn read_groups(file: cli.File, options: Grouping) -> (Year, List<Group>) {
+fn read_groups(file: cli.File, chosen_year: Year?, tolerance: Difference) -> (Year, List<Group>) {
   sites = read_sites([file])
-  year = options.year
+  year = chosen_year
     else counters.fullest_year(sites)
     else fail Failure { exit_code: 1, message: "{file.text()}: no day is usable" }
   var measured = List<Counter>()
@@ -88,13 +95,14 @@ fn read_groups(file: cli.File, options: Grouping) -> (Year, List<Group>) {
     fail Failure { exit_code: 1, message: "{file.text()}: no permanent counter covers {year}" }
   }
 
-  (year, groups.form_groups(measured, options.tolerance))
+  (year, groups.form_groups(measured, tolerance))
 }
 
 spec fn chosen_tolerance(command: Command) -> Difference? {
   match command {
     :estimate(_, _, options) => options.tolerance
-    :groups(_, options) | :factors(_, options) | :errors(_, options) => options.tolerance
+    :groups(_, options) | :errors(_, options) => options.tolerance
+    :factors(_, options) => options.tolerance
     :days(_) => none
   }
 }
@@ -107,16 +115,21 @@ fn run(command: Command) -> Sheet {
   match command {
     :estimate(permanent, short, options) => {
       tolerance = options.tolerance
-      (year, all) = read_groups(permanent, Grouping { year: options.year, tolerance })
+      (year, all) = read_groups(permanent, options.year, tolerance)
       reports.estimate_sheet(read_sites(short), options.counted else year, all, tolerance)
     }
     :groups(permanent, options) => {
-      (year, all) = read_groups(permanent, options)
+      (year, all) = read_groups(permanent, options.year, options.tolerance)
       reports.group_sheet(year, all)
     }
-    :factors(permanent, options) => reports.factor_sheet(read_groups(permanent, options).1)
-    :errors(permanent, options) =>
-      reports.error_sheet(read_groups(permanent, options).1, options.tolerance)
+    :factors(permanent, options) => {
+      (_, all) = read_groups(permanent, options.year, options.tolerance)
+      if options.same_days { reports.day_factor_sheet(all) } else { reports.factor_sheet(all) }
+    }
+    :errors(permanent, options) => {
+      (_, all) = read_groups(permanent, options.year, options.tolerance)
+      reports.error_sheet(all, options.tolerance)
+    }
     :days(files) => reports.day_sheet(read_sites(files))
   }
 }

@@ -404,3 +404,74 @@ test "a reader that goes away ends the command with 141" with scenarios {
     expect process.wait_for_exit(1m) == 141
   })
 }
+
+// A commuter road with `daily` vehicles a day, apart from the dates that have their own totals.
+fn commuter_rows(name: Str, counted: [time.Date], daily: Int, totals: [(Str, Int)] = []) -> Text {
+  rows_with(name, counted, (date, hour) => {
+    total = totals.first_where(((day, _)) => day == "{date}")?.1 else daily
+    per_thousand[hour] * total / 1000
+  })
+}
+
+// The first week of each month that begins on a Monday.
+fn full_weeks() -> List<time.Date> {
+  whole_year().filter(date => date.monday().year == 2026 and date.monday().day <= 7)
+}
+
+// A, B and C average 1,000, 2,000 and 4,000, and make one group. D is a group alone.
+fn write_four_counters() {
+  common = full_weeks() + dates("2026-05-11", "2026-05-17") + dates("2026-06-08", "2026-06-14")
+  var rows: Text = header
+  counters: List<(Str, Int, List<(Str, Int)>)> = [
+    ("A", 1000, [("2026-06-03", 800), ("2026-06-10", 1200)]),
+    ("B", 2000, [("2026-06-03", 1200), ("2026-06-10", 2800)]),
+    ("C", 4000, [("2026-06-02", 1600), ("2026-06-09", 6400)]),
+  ]
+
+  for (name, daily, in_june) in counters {
+    in_may: List<(Str, Int)> = [("2026-05-04", daily * 6 / 10), ("2026-05-11", daily * 14 / 10)]
+    rows.add(commuter_rows(name, common, daily, in_may + in_june))
+    rows.add(commuter_rows(name, dates("2027-10-29", "2027-10-31"), daily * 12 / 10))
+  }
+
+  rows.add(commuter_rows("A", dates("2026-07-13", "2026-07-19"), 1000))
+  rows.add(rows_with("D", full_weeks() + dates("2026-06-15", "2026-06-21"), (_, _) => 50))
+
+  // C is dead for a rush hour, so it can't use that day.
+  write_file("permanent.csv", rows.replace("C,2026-06-03 08:00,360\n", "C,2026-06-03 08:00,0\n"))
+}
+
+test "factors --same-days lists each date that some group has, in any year" with scenarios {
+  with_tool(() => {
+    write_four_counters()
+    unusual = [
+      "2026-05-04,0.600,1.000", "2026-05-11,1.400,", "2026-06-03,0.700,1.000", "2026-06-10,1.200,",
+    ]
+    in_2026 = full_weeks().map(date => "{date},1.000,1.000")
+      + dates("2026-05-11", "2026-05-17").map(date => "{date},1.000,")
+      + dates("2026-06-08", "2026-06-14").map(date => "{date},1.000,")
+      + dates("2026-06-15", "2026-06-21").map(date => "{date},,1.000")
+      + dates("2026-07-13", "2026-07-19").map(date => "{date},1.000,")
+    rows = in_2026.sorted()
+      .map(row => "{unusual.first_where(other => other[..10] == row[..10]) else row}")
+    expect run_command("factors permanent.csv --same-days --csv") == CommandResult {
+      stdout: """
+        date,commuter,general
+        {rows.join("\n")}
+        2027-10-29,1.200,
+        2027-10-30,1.200,
+        2027-10-31,1.206,
+
+        """,
+    }
+  })
+}
+
+test "groups and days refuse --same-days" with scenarios {
+  with_tool(() => {
+    write_one_counter()
+    ran = run_command("{each("groups", "days")} permanent.csv --same-days --csv")
+    expect ran.exit_code == 2 and ran.stdout == ""
+    expect ran.stderr.contains("unknown option") and ran.stderr.contains("--same-days")
+  })
+}

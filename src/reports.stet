@@ -2,6 +2,7 @@
 
 import ./clock { Year }
 import ./counters { Gap }
+import ./day_factors
 import ./days { Day, Flaw, Site }
 import ./expansion { Assignment }
 import ./groups { Group }
@@ -73,6 +74,14 @@ pub fn factor_sheet(groups: [Group]) -> Sheet {
   }
 
   Sheet { columns: [words("period")] + groups.map(group => numbers(group.name)), rows }
+}
+
+pub fn day_factor_sheet(groups: [Group]) -> Sheet {
+  rows = day_factors.dates(groups).map(date => {
+    ["{date}"] + groups.map(group => day_factors.on(group, date)?.to_fixed(3) else "")
+  })
+
+  Sheet { columns: [words("date")] + groups.map(group => numbers(group.name)), rows }
 }
 
 // Whether a row's group and figures are those that this assignment of these days allows.

@@ -1,5 +1,7 @@
 // Assigns a short count to a group by its hourly shape, and scales it to a year.
 
+import time { Date }
+import ./day_factors
 import ./days { Day }
 import ./groups { Group }
 import ./pattern { Pattern }
@@ -20,9 +22,29 @@ pub fn difference(days: [Day], candidate: Pattern) -> Difference {
   shape.of_days(days).difference(candidate.shape_on(kinds))
 }
 
-// Dividing one sum by another keeps a day with little traffic from swaying the result.
-pub fn scale(days: [Day], group: Group) -> F64 {
-  F64(days.sum(day => day.total())) / days.sum(day => group.pattern.factor(day.date))
+// Which of its group's factors a count is scaled by.
+pub type Method = month_and_weekday | same_days
+
+fn factor(group: Group, date: Date, method: Method) -> F64? {
+  match method {
+    :month_and_weekday => group.pattern.factor(date)
+    :same_days => day_factors.on(group, date)
+  }
+}
+
+// Whether the group can scale this day. By the same days, one of its counters has to have it too.
+pub spec fn can_scale(day: Day, group: Group, method: Method) -> Bool {
+  method is :month_and_weekday or group.members.any(member => member.levels.has(day.date))
+}
+
+// Dividing one sum by another keeps a day with little traffic from swaying the result. There's no
+// result if any of the days has no factor.
+pub fn scale(days: [Day], group: Group, method: Method) -> F64? {
+  claim (result is not none) == days.all(day => can_scale(day, group, method))
+
+  var factors = 0.0
+  for day in days { factors += try factor(group, day.date, method) }
+  F64(days.sum(day => day.total())) / factors
 }
 
 pub fn assign(days: [Day], patterns: [Pattern], tolerance: Difference) -> Assignment {

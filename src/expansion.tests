@@ -8,7 +8,11 @@ fn both_groups() -> List<Group> {
 
 fn patterns() -> List<Pattern> { both_groups().map(group => group.pattern) }
 
-fn as_commuter(days: [Day]) -> F64 { scale(days, both_groups()[0]) }
+fn by_pattern(days: [Day], group: Group) -> F64 {
+  scale(days, group, :month_and_weekday) else panic("every date has a month and a weekday")
+}
+
+fn as_commuter(days: [Day]) -> F64 { by_pattern(days, both_groups()[0]) }
 
 test "a count of any length, in any season, is scaled to its road's true average" {
   (all, offered) = (both_groups(), patterns())
@@ -23,7 +27,7 @@ test "a count of any length, in any season, is scaled to its road's true average
     ] {
       days = road.counted("c", dates(first, last)).days
       expect assign(days, offered, 12) == :matched(group, 0)
-      expect is_near(scale(days, all[group]) / truth, 1.0, 0.001)
+      expect is_near(by_pattern(days, all[group]) / truth, 1.0, 0.001)
     }
   }
 }

@@ -6,7 +6,7 @@ import system
 import ./clock { Year }
 import ./counters { Counter }
 import ./days { Site }
-import ./expansion
+import ./expansion { Method }
 import ./groups { Group }
 import ./readings { Readings }
 import ./reports
@@ -24,7 +24,7 @@ type Command =
   | estimate(permanent: cli.File, short: Files, Estimating)  // scale each short count to a year
   | groups(permanent: cli.File, Grouping)  // list each permanent counter's group and AADT
   | factors(permanent: cli.File, Scaling)  // list each group's weekday and month, or day, factors
-  | errors(permanent: cli.File, Grouping)  // show how well one week predicts a permanent counter
+  | errors(permanent: cli.File, Scaling)  // show how well one week predicts a permanent counter
   | days(files: Files)  // list each day's total, or why the day can't be used
 
 data Grouping {
@@ -98,11 +98,15 @@ fn read_groups(file: cli.File, chosen_year: Year?, tolerance: Difference) -> (Ye
   (year, groups.form_groups(measured, tolerance))
 }
 
+fn method_for(same_days: Bool) -> Method {
+  if same_days { :same_days } else { :month_and_weekday }
+}
+
 spec fn chosen_tolerance(command: Command) -> Difference? {
   match command {
     :estimate(_, _, options) => options.tolerance
-    :groups(_, options) | :errors(_, options) => options.tolerance
-    :factors(_, options) => options.tolerance
+    :groups(_, options) => options.tolerance
+    :factors(_, options) | :errors(_, options) => options.tolerance
     :days(_) => none
   }
 }
@@ -128,7 +132,7 @@ fn run(command: Command) -> Sheet {
     }
     :errors(permanent, options) => {
       (_, all) = read_groups(permanent, options.year, options.tolerance)
-      reports.error_sheet(all, options.tolerance)
+      reports.error_sheet(all, options.tolerance, method_for(options.same_days))
     }
     :days(files) => reports.day_sheet(read_sites(files))
   }

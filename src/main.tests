@@ -467,6 +467,23 @@ test "factors --same-days lists each date that some group has, in any year" with
   })
 }
 
+test "errors --same-days leaves out the week that only one counter has" with scenarios {
+  with_tool(() => {
+    write_four_counters()
+    expect run_command("errors permanent.csv --same-days") == CommandResult {
+      stdout: """
+        group     counters  weeks  own group  other group  unmatched    low  high  note
+        commuter         3     41         41            0          0  -1.5%  0.0%
+        general          1     13          0            0         13               no range: one counter in group
+
+        """,
+    }
+
+    expect run_command("errors permanent.csv").stdout.lines()[1]
+      == "commuter         3     42         42            0          0  -5.4%  +6.1%"
+  })
+}
+
 test "groups and days refuse --same-days" with scenarios {
   with_tool(() => {
     write_one_counter()

@@ -4,7 +4,7 @@ import ./clock { Year }
 import ./counters { Gap }
 import ./day_factors
 import ./days { Day, Flaw, Site }
-import ./expansion { Assignment }
+import ./expansion { Assignment, Method }
 import ./groups { Group }
 import ./shape { Difference }
 import ./sheet { Sheet, numbers, words }
@@ -94,7 +94,7 @@ spec fn shows(row: [Text], days: [Day], found: Assignment, groups: [Group]) -> B
       if suspect_zeros.is_too_much(missing, days) {
         row[6..9].all(cell => cell == "")
       } else {
-        row[6] == expansion.scale(days, groups[group]).to_fixed(0)
+        row[6] == expansion.scale(days, groups[group], :month_and_weekday)?.to_fixed(0)
       }
     }
   }
@@ -126,10 +126,13 @@ pub fn estimate_sheet(sites: [Site], year: Year, groups: [Group], tolerance: Dif
         [groups[group].name, "{difference}%", "", "", "", note]
       }
       :matched(group, difference) => {
-        aadt = expansion.scale(usable, groups[group])
+        aadt = expansion.scale(usable, groups[group], :month_and_weekday)
+          else panic("each day has a factor")
         weekdays = trials.weekdays_of(usable)
-        tried =
-          known_trials.get_or_insert_by(weekdays, () => trials.run(groups, weekdays, tolerance))
+        tried = known_trials.get_or_insert_by(
+          weekdays,
+          () => trials.run(groups, weekdays, tolerance, :month_and_weekday),
+        )
         range: List<Text> = if trials.range_for(tried, groups, group) is some(found) {
           [(aadt * found.low).to_fixed(0), (aadt * found.high).to_fixed(0), ""]
         } else {
@@ -165,8 +168,8 @@ fn as_change(ratio: F64) -> Text {
   if percent > 0.0 { "+{percent.to_fixed(1)}%" } else { "{percent.to_fixed(1)}%" }
 }
 
-pub fn error_sheet(groups: [Group], tolerance: Difference) -> Sheet {
-  tried = trials.run(groups, [true; 7], tolerance)
+pub fn error_sheet(groups: [Group], tolerance: Difference, method: Method) -> Sheet {
+  tried = trials.run(groups, [true; 7], tolerance, method)
   var rows = List<List<Text>>()
   for at, group in groups {
     own = tried.filter(trial => group.members.any(member => member.name == trial.site))

@@ -27,7 +27,7 @@ test "a week that's assigned to another group counts in that group's range" {
   // The lone counter's August puts it in a group of its own, but its hours are the same.
   lone = Road { ..commuter, august: 400 }.counter("c")
   all = groups.form_groups([commuter.counter("a"), commuter.counter("b"), lone], 12)
-  rows = error_sheet(all, 12).rows
+  rows = error_sheet(all, 12, :month_and_weekday).rows
 
   // The week that ends on 2 August is unmatched, since only its weekend is busy.
   expect rows[1].join(",") == "summer visitor,1,51,0,50,1,,,no range: one counter in group"

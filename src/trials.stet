@@ -4,7 +4,7 @@ import sorted
 import time
 import ./counters { Counter }
 import ./days { Day }
-import ./expansion
+import ./expansion { Method }
 import ./groups { Group }
 import ./shape { Difference }
 
@@ -40,26 +40,29 @@ spec fn is_scaled_by_others(
   counter: Counter,
   all: [Group],
   weekdays: Weekdays,
+  method: Method,
 ) -> Bool {
   trial.site == counter.name
     and if trial.outcome is :matched(group, ratio) {
       group < all.size
         and all[group].without(counter.name) is some(others)
         and any days in brief_counts(counter, weekdays) {
-          identical(ratio, counter.annual_average / expansion.scale(days, others))
+          expansion.scale(days, others, method) is some(estimate)
+            and identical(ratio, counter.annual_average / estimate)
         }
     }
 }
 
 // Each pretended count has to find its own group, as a real one does, so the errors include those
-// from choosing the wrong group.
+// from choosing the wrong group. One is dropped if the rest of that group lacks any of its days.
 fn try_counter(
   counter: Counter,
   all: [Group],
   weekdays: Weekdays,
   tolerance: Difference,
+  method: Method,
 ) -> List<Trial> {
-  claim every trial in result { is_scaled_by_others(trial, counter, all, weekdays) }
+  claim every trial in result { is_scaled_by_others(trial, counter, all, weekdays, method) }
 
   // Its own pattern has no part in choosing the group either.
   claim before expansion.assign(_, offered, allowed) {
@@ -88,7 +91,7 @@ fn try_counter(
       :too_few_days => continue
       :unmatched(_) => :unmatched
       :matched(at, _) => {
-        estimate = expansion.scale(days, others[at])
+        estimate = expansion.scale(days, others[at], method) else continue
         :matched(positions[at], counter.annual_average / estimate)
       }
     }
@@ -99,17 +102,19 @@ fn try_counter(
   trials
 }
 
-pub fn run(all: [Group], weekdays: Weekdays, tolerance: Difference) -> List<Trial> {
+pub fn run(all: [Group], weekdays: Weekdays, tolerance: Difference, method: Method) -> List<Trial> {
   claim every trial in result {
     any group in all {
-      any counter in group.members { is_scaled_by_others(trial, counter, all, weekdays) }
+      any counter in group.members { is_scaled_by_others(trial, counter, all, weekdays, method) }
     }
   }
 
   // A lone counter has no other to be scaled by.
   if all.sum(group => group.members.size) < 2 { return [] }
   all.flat_map(
-    group => group.members.flat_map(counter => try_counter(counter, all, weekdays, tolerance))
+    group => group.members.flat_map(
+      counter => try_counter(counter, all, weekdays, tolerance, method)
+    )
   )
 }
 

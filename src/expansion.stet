@@ -37,6 +37,13 @@ pub spec fn can_scale(day: Day, group: Group, method: Method) -> Bool {
   method is :month_and_weekday or group.members.any(member => member.levels.has(day.date))
 }
 
+// The days that a figure may rest on. Month and weekday factors leave none out.
+pub fn shared_days(days: [Day], group: Group, method: Method) -> List<Day> {
+  claim result == days.filter(day => can_scale(day, group, method))
+
+  days.filter(day => factor(group, day.date, method) is not none)
+}
+
 // Dividing one sum by another keeps a day with little traffic from swaying the result. There's no
 // result if any of the days has no factor.
 pub fn scale(days: [Day], group: Group, method: Method) -> F64? {

@@ -42,6 +42,7 @@ data Estimating {
   year: Year?,  // the year of the factors, if not the one with the most usable days
   tolerance: Tolerance = default_tolerance,  // how far apart two patterns may be and still be alike
   counted: Year?,  // the year of the short counts, if not that of the factors
+  same_days: Bool,  // go by what the permanent counters saw on each date
 }
 
 const default_tolerance: Difference = 12
@@ -120,7 +121,8 @@ fn run(command: Command) -> Sheet {
     :estimate(permanent, short, options) => {
       tolerance = options.tolerance
       (year, all) = read_groups(permanent, options.year, tolerance)
-      reports.estimate_sheet(read_sites(short), options.counted else year, all, tolerance)
+      (counted, method) = (options.counted else year, method_for(options.same_days))
+      reports.estimate_sheet(read_sites(short), counted, all, year, tolerance, method)
     }
     :groups(permanent, options) => {
       (year, all) = read_groups(permanent, options.year, options.tolerance)

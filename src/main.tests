@@ -492,3 +492,113 @@ test "groups and days refuse --same-days" with scenarios {
     expect ran.stderr.contains("unknown option") and ran.stderr.contains("--same-days")
   })
 }
+
+fn same_day_estimates(short_rows: Str, options: Str = "") -> List<Text> {
+  write_four_counters()
+  write_file("short.csv", header + short_rows)
+  rows_from("estimate permanent.csv short.csv --same-days{options}")
+}
+
+test "a holiday sways a figure, but not with --same-days" with scenarios {
+  with_tool(() => {
+    write_four_counters()
+    write_file(
+      "may.csv",
+      header
+        + commuter_rows("Holiday", dates("2026-05-04", "2026-05-10"), 3000, [("2026-05-04", 1800)])
+        + commuter_rows("Next week", dates("2026-05-11", "2026-05-17"), 3000, [
+          ("2026-05-11", 4200),
+        ]),
+    )
+    expect run_command("estimate permanent.csv may.csv --same-days --csv") == CommandResult {
+      stdout: """
+        site,year,days,left out,shared,group,difference,aadt,low,high,note
+        Holiday,2026,7,0,7,commuter,1.7%,3000,2955,3000,
+        Next week,2026,7,0,7,commuter,1.5%,3000,2955,3000,
+
+        """,
+    }
+
+    expect rows_from("estimate permanent.csv may.csv") == [
+      "Holiday,2026,7,0,commuter,1.7%,2829,2676,3000,",
+      "Next week,2026,7,0,commuter,1.5%,3171,3000,3364,",
+    ]
+  })
+}
+
+test "with --same-days, a figure needs three days that its own group has too" with scenarios {
+  with_tool(() => {
+    // Only D, which is in another group, has the week from 15 June.
+    rows = commuter_rows("Median", dates("2026-06-02", "2026-06-04"), 2000, [("2026-06-03", 1400)])
+      + commuter_rows("Four shared", dates("2026-06-11", "2026-06-17"), 600, [("2026-06-15", 1200)])
+      + commuter_rows("Two shared", dates("2026-06-13", "2026-06-19"), 600)
+      + commuter_rows("One counter", dates("2026-07-13", "2026-07-15"), 800)
+      + commuter_rows("Two days", dates("2026-06-01", "2026-06-02"), 600)
+      + rows_with("Unlike", dates("2026-06-01", "2026-06-03"), (_, hour) => if hour < 6 {
+        100
+      } else {
+        10
+      })
+
+    expect same_day_estimates(rows) == [
+      "Four shared,2026,7,0,4,commuter,3.6%,600,600,600,",
+      "Median,2026,3,0,3,commuter,0.0%,2000,1923,2000,",
+      "One counter,2026,3,0,3,commuter,0.0%,800,769,800,",
+      "Two days,2026,2,0,,,,,,,under 3 usable days in 2026",
+      "Two shared,2026,7,0,2,commuter,0.0%,,,,under 3 shared days",
+      "Unlike,2026,3,0,,unmatched,51.9%,,,,resembles no group",
+    ]
+  })
+}
+
+test "with --same-days, zeros are judged on the shared days alone" with scenarios {
+  with_tool(() => {
+    shared = rows_with_zeros(
+      "Shared zeros",
+      dates("2026-06-12", "2026-06-18"),
+      400,
+      (date, hour) => { date.weekday() >= 6 and hour is 20..=21 },
+    )
+
+    unshared = rows_with_zeros(
+      "Unshared zeros",
+      dates("2026-07-01", "2026-07-08"),
+      400,
+      (date, hour) => { date.weekday() >= 6 and hour is 19..=22 },
+    )
+
+    // With too few shared days, its zeros aren't judged at all.
+    two = rows_with_zeros("Two", dates("2026-06-13", "2026-06-19"), 800, (_, hour) => hour < 6)
+    expect same_day_estimates(shared + two + unshared) == [
+      "Shared zeros,2026,7,0,3,commuter,1.7%,,,,suspect zeros: 4.0% of traffic missing",
+      "Two,2026,7,0,2,commuter,4.0%,,,,under 3 shared days",
+      "Unshared zeros,2026,8,0,3,commuter,3.1%,400,385,400,",
+    ]
+  })
+}
+
+test "with --same-days, another year's count gives a figure for the factors' year" with scenarios {
+  with_tool(() => {
+    rows = commuter_rows("Grown", dates("2027-10-29", "2027-10-31"), 3600)
+      + commuter_rows("Too late", dates("2027-11-01", "2027-11-03"), 3000)
+      + commuter_rows("Last year", dates("2026-05-04", "2026-05-06"), 3000)
+    expect same_day_estimates(rows, " --counted 2027") == [
+      "Grown,2026,3,0,3,commuter,0.2%,3000,3000,3000,",
+      "Last year,2026,0,3,,,,,,,under 3 usable days in 2027",
+      "Too late,2026,3,0,0,commuter,0.0%,,,,under 3 shared days",
+    ]
+  })
+}
+
+test "with --same-days, the reasons for having no range are the same" with scenarios {
+  with_tool(() => {
+    // Its usable days fall on three weekdays, but its shared days are all Mondays.
+    mondays = whole_year().filter(date => date.weekday() == 1 and date.month <= 3 and date.day <= 7)
+    rows = commuter_rows("Mondays", mondays + dates("2026-03-10", "2026-03-11"), 600)
+      + rows_with("Even", dates("2026-06-15", "2026-06-17"), (_, _) => 20)
+    expect same_day_estimates(rows) == [
+      "Even,2026,3,0,3,general,0.0%,480,,,no range: one counter in group",
+      "Mondays,2026,5,0,3,commuter,0.0%,600,,,no range: too few trials",
+    ]
+  })
+}

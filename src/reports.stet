@@ -84,73 +84,126 @@ pub fn day_factor_sheet(groups: [Group]) -> Sheet {
   Sheet { columns: [words("date")] + groups.map(group => numbers(group.name)), rows }
 }
 
-// Whether a row's group and figures are those that this assignment of these days allows.
-spec fn shows(row: [Text], days: [Day], found: Assignment, groups: [Group]) -> Bool {
-  row.size == 10 and match found {
-    :too_few_days => row[4] == "" and row[6..9].all(cell => cell == "")
-    :unmatched(_) => row[4] == "unmatched" and row[6..9].all(cell => cell == "")
-    :matched(group, _) => group < groups.size and row[4] == groups[group].name and {
-      missing = suspect_zeros.missing_share(days, groups[group].pattern)
-      if suspect_zeros.is_too_much(missing, days) {
-        row[6..9].all(cell => cell == "")
-      } else {
-        row[6] == expansion.scale(days, groups[group], :month_and_weekday)?.to_fixed(0)
-      }
+// Whether a matched count's aadt, low and high are those that its shared days allow.
+spec fn shows_figures(cells: [Text], shared: [Day], group: Group, method: Method) -> Bool {
+  cells.size == 4 and {
+    if shared.size < 3
+        or suspect_zeros.is_too_much(suspect_zeros.missing_share(shared, group.pattern), shared) {
+      cells[..3].all(cell => cell == "")
+    } else {
+      expansion.scale(shared, group, method) is some(aadt) and cells[0] == aadt.to_fixed(0)
     }
   }
 }
 
-pub fn estimate_sheet(sites: [Site], year: Year, groups: [Group], tolerance: Difference) -> Sheet {
-  claim result.columns[4].title == "group" and result.columns[6].title == "aadt"
-  claim result.rows.size == sites.size and every at, site in sites {
-    found = expansion.assign(site.days_in(year), groups.map(group => group.pattern), tolerance)
-    shows(result.rows[at], site.days_in(year), found, groups) and result.rows[at][0] == site.name
+// A matched count's aadt, low, high and note.
+fn figures(
+  shared: [Day],
+  groups: [Group],
+  group: Size,
+  tolerance: Difference,
+  method: Method,
+  edit known_trials: Map<Weekdays, List<Trial>>,
+) -> List<Text> {
+  claim shows_figures(result, shared, groups[group], method)
+
+  if shared.size < expansion.least_days {
+    return ["", "", "", "under {expansion.least_days} shared days"]
   }
+
+  if suspect_zeros.find(shared, groups[group].pattern) is some(share) {
+    return ["", "", "", "suspect zeros: {share}% of traffic missing"]
+  }
+
+  aadt = expansion.scale(shared, groups[group], method) else panic("a shared day has a factor")
+  weekdays = trials.weekdays_of(shared)
+  tried =
+    known_trials.get_or_insert_by(weekdays, () => trials.run(groups, weekdays, tolerance, method))
+  range: List<Text> = if trials.range_for(tried, groups, group) is some(found) {
+    [(aadt * found.low).to_fixed(0), (aadt * found.high).to_fixed(0), ""]
+  } else {
+    ["", "", why_no_range(groups[group])]
+  }
+
+  [aadt.to_fixed(0)] + range
+}
+
+// `--same-days` puts `shared` before it.
+spec fn group_column(method: Method) -> Size {
+  if method is :same_days { 5 } else { 4 }
+}
+
+// Whether a row's group and figures are those that this assignment of these days allows.
+spec fn shows(
+  row: [Text],
+  days: [Day],
+  found: Assignment,
+  groups: [Group],
+  method: Method,
+) -> Bool {
+  at = group_column(method)
+  row.size == at + 6 and match found {
+    :too_few_days => row[at] == "" and row[at + 2..at + 5].all(cell => cell == "")
+    :unmatched(_) => row[at] == "unmatched" and row[at + 2..at + 5].all(cell => cell == "")
+    :matched(group, _) => group < groups.size and row[at] == groups[group].name and {
+      shared = expansion.shared_days(days, groups[group], method)
+      shows_figures(row[at + 2..], shared, groups[group], method)
+    }
+  }
+}
+
+// `counted` is the year of the short counts, and `factor_year` that of the groups.
+pub fn estimate_sheet(
+  sites: [Site],
+  counted: Year,
+  groups: [Group],
+  factor_year: Year,
+  tolerance: Difference,
+  method: Method,
+) -> Sheet {
+  claim result.columns[group_column(method)].title == "group"
+    and result.columns[group_column(method) + 2].title == "aadt"
+  claim result.rows.size == sites.size and every at, site in sites {
+    found = expansion.assign(site.days_in(counted), groups.map(group => group.pattern), tolerance)
+    shows(result.rows[at], site.days_in(counted), found, groups, method)
+      and result.rows[at][0] == site.name
+  }
+
+  // Day factors have the growth since the factors' year in them, so they take it out of the figure.
+  is_same_days = method is :same_days
+  year = if is_same_days { factor_year } else { counted }
 
   patterns = groups.map(group => group.pattern)
   var rows = List<List<Text>>(), known_trials = Map<Weekdays, List<Trial>>()
   for done, site in sites {
     invariant rows.size == done and every at in 0..done {
-      counted = sites[at].days_in(year)
-      shows(rows[at], counted, expansion.assign(counted, patterns, tolerance), groups)
+      days = sites[at].days_in(counted)
+      shows(rows[at], days, expansion.assign(days, patterns, tolerance), groups, method)
         and rows[at][0] == sites[at].name
     }
 
-    usable = site.days_in(year)
+    usable = site.days_in(counted)
     unused = site.days.size + site.left_out.size - usable.size
+    var shared_cell = ""
     cells: List<Text> = match expansion.assign(usable, patterns, tolerance) {
-      :too_few_days => ["", "", "", "", "", "under {expansion.least_days} usable days in {year}"]
+      :too_few_days => ["", "", "", "", "", "under {expansion.least_days} usable days in {counted}"]
       :unmatched(nearest) => ["unmatched", "{nearest}%", "", "", "", "resembles no group"]
-      :matched(group, difference) if suspect_zeros.find(usable, patterns[group]) is some(share) => {
-        note = "suspect zeros: {share}% of traffic missing"
-        [groups[group].name, "{difference}%", "", "", "", note]
-      }
       :matched(group, difference) => {
-        aadt = expansion.scale(usable, groups[group], :month_and_weekday)
-          else panic("each day has a factor")
-        weekdays = trials.weekdays_of(usable)
-        tried = known_trials.get_or_insert_by(
-          weekdays,
-          () => trials.run(groups, weekdays, tolerance, :month_and_weekday),
-        )
-        range: List<Text> = if trials.range_for(tried, groups, group) is some(found) {
-          [(aadt * found.low).to_fixed(0), (aadt * found.high).to_fixed(0), ""]
-        } else {
-          ["", "", why_no_range(groups[group])]
-        }
-
-        [groups[group].name, "{difference}%", aadt.to_fixed(0)] + range
+        shared = expansion.shared_days(usable, groups[group], method)
+        shared_cell = "{shared.size}"
+        [groups[group].name, "{difference}%"]
+          + figures(shared, groups, group, tolerance, method, edit known_trials)
       }
     }
 
-    rows.push([site.name, "{year}", "{usable.size}", "{unused}"] + cells)
+    var row: List<Text> = [site.name, "{year}", "{usable.size}", "{unused}"]
+    if is_same_days { row.push(shared_cell) }
+    rows.push(row + cells)
   }
 
-  columns = [words("site")]
-    + ["year", "days", "left out"].map(numbers)
-    + [words("group")]
-    + ["difference", "aadt", "low", "high"].map(numbers)
-    + [words("note")]
+  var columns = [words("site")] + ["year", "days", "left out"].map(numbers)
+  if is_same_days { columns.push(numbers("shared")) }
+  columns += [words("group")] + ["difference", "aadt", "low", "high"].map(numbers) + [words("note")]
   Sheet { columns, rows }
 }
 

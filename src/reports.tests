@@ -19,7 +19,7 @@ test "a day that's left out says why" {
 test "three Mondays that are months apart get a figure, but no week can give them a range" {
   all = groups.form_groups([commuter.counter("a"), commuter.counter("b")], 12)
   site = commuter.counted("c", ["2026-02-02", "2026-05-11", "2026-09-07"].map(day => date(day)))
-  expect estimate_sheet([site], 2026, all, 12).rows[0].join(",")
+  expect estimate_sheet([site], 2026, all, 2026, 12, :month_and_weekday).rows[0].join(",")
     == "c,2026,3,0,commuter,0.0%,2081,,,no range: too few trials"
 }
 

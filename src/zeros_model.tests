@@ -63,7 +63,7 @@ test "a count loses its figure exactly when the plain model says so" (seed: u64)
       if is_missed { 0 } else { 1 + rng.below(Road { ..commuter, size }.count(day, hour)) }
     })
 
-    row = reports.estimate_sheet([site], 2026, all, 100).rows[0]
+    row = reports.estimate_sheet([site], 2026, all, 2026, 100, :month_and_weekday).rows[0]
     if site.days.size < 3 {
       expect row[9] == "under 3 usable days in 2026"
       continue
@@ -93,7 +93,7 @@ test "zeros never leave a figure that's low by both 3% and twelve vehicles a day
       if fault.has(hour) { 0 } else { road.count(day, hour) }
     })
 
-    row = reports.estimate_sheet([site], 2026, all, 12).rows[0]
+    row = reports.estimate_sheet([site], 2026, all, 2026, 12, :month_and_weekday).rows[0]
     if row[6] == "" { continue }
     truth = road.counted("c", site.days.map(day => day.date)).days.sum(day => day.total())
     lost = truth - site.days.sum(day => day.total())

@@ -7,6 +7,7 @@ usable days from the `days` command, since src/dead_model.tests has the model fo
 import csv
 import itertools
 import os
+import random
 import statistics
 import subprocess
 import sys
@@ -68,11 +69,23 @@ class Pattern:
 
 
 class Counter:
-    def __init__(self, name, days):
+    def __init__(self, name, all_days):
+        days = {day: hours for day, hours in all_days.items() if day.year == 2026}
         means = {k: mean_hours([days[day] for day in days if kind(day) == k]) for k in KINDS}
         self.name, self.days = name, days
         self.aadt = statistics.fmean(sum(means[kind(day)]) for day in YEAR)
         self.pattern = Pattern({k: [level / self.aadt for level in means[k]] for k in KINDS})
+        self.levels = {day: sum(hours) / self.aadt for day, hours in all_days.items()}
+
+
+def day_factors(members):
+    dates = {day for each in members for day in each.levels}
+    return {day: statistics.median(each.levels[day] for each in members if day in each.levels)
+            for day in dates}
+
+
+def scale_by_days(days, factors):
+    return sum(map(sum, days.values())) / sum(factors[day] for day in days)
 
 
 def mean_pattern(members):
@@ -103,20 +116,21 @@ def expand(days, patterns, tolerance):
 
 def zeros_note(days, pattern):
     """The note for a count whose zeros hide too much of its group's traffic, or else None."""
-    skipped = date(2026, 3, 29), 1
+    skipped = (date(2026, 3, 29), 1), (date(2027, 3, 28), 1)
     missing = sum(pattern.levels[kind(day)][hour] for day in days for hour in HOURS
-                  if days[day][hour] == 0 and (day, hour) != skipped)
+                  if days[day][hour] == 0 and (day, hour) not in skipped)
     tenths = round(1000 * missing / sum(sum(pattern.levels[kind(day)]) for day in days))
     if tenths >= 30 and tenths * sum(map(sum, days.values())) >= 1000 * 10 * len(days):
         return f"suspect zeros: {tenths / 10}% of traffic missing"
 
 
-def run_trials(groups, weekdays, tolerance):
+def run_trials(groups, weekdays, tolerance, same_days):
     """Each trial's own group, the group that it was assigned to, and truth over estimate."""
     for own, members in enumerate(groups):
         for counter in members:
             rest = [[each for each in group if each is not counter] for group in groups]
             patterns = {at: mean_pattern(others) for at, others in enumerate(rest) if others}
+            factors = [day_factors(others) for others in rest if same_days]
             weeks = defaultdict(dict)
             for day, hours in counter.days.items():
                 if day.weekday() in weekdays:
@@ -124,6 +138,10 @@ def run_trials(groups, weekdays, tolerance):
             for week in weeks.values():
                 if len(week) == len(weekdays):
                     found, _, estimate = expand(week, patterns, tolerance)
+                    if same_days and found is not None:
+                        if any(day not in factors[found] for day in week):
+                            continue
+                        estimate = scale_by_days(week, factors[found])
                     yield own, found, counter.aadt / estimate
 
 
@@ -139,6 +157,19 @@ def expect(row, titles, cells):
     """Cells that aren't given have to be blank."""
     expected = dict(itertools.zip_longest(titles, map(str, cells), fillvalue=""))
     assert {title: row[title] for title in titles} == expected, (row, expected)
+
+
+def compare_errors(groups, tolerance, options):
+    weekly = list(run_trials(groups, WEEKDAYS, tolerance, "--same-days" in options))
+    for row, at in zip(run("errors", *options), range(len(groups)), strict=True):
+        went_to = [found for own, found, _ in weekly if own == at]
+        elsewhere = sum(found not in (at, None) for found in went_to)
+        cells = [len(groups[at]), len(went_to), went_to.count(at), elsewhere, went_to.count(None)]
+        cells += [f"{end - 1:+.1%}" if abs(end - 1) >= 0.0005 else "0.0%"
+                  for end in error_range(weekly, groups, at)]
+        titles = ["counters", "weeks", "own group", "other group", "unmatched", "low", "high"]
+        expect(row, titles, cells)
+    return weekly
 
 
 def compare(counters, roads, tolerance):
@@ -157,17 +188,7 @@ def compare(counters, roads, tolerance):
         cells = [name, each.name, len(each.days), round(each.aadt)]
         expect(row, ["group", "site", "days", "aadt"], cells)
 
-    trials = {frozenset(WEEKDAYS): list(run_trials(groups, WEEKDAYS, tolerance))}
-    weekly = trials[frozenset(WEEKDAYS)]
-    for row, at in zip(run("errors", *options), patterns, strict=True):
-        went_to = [found for own, found, _ in weekly if own == at]
-        elsewhere = sum(found not in (at, None) for found in went_to)
-        cells = [len(groups[at]), len(went_to), went_to.count(at), elsewhere, went_to.count(None)]
-        cells += [f"{end - 1:+.1%}" if abs(end - 1) >= 0.0005 else "0.0%"
-                  for end in error_range(weekly, groups, at)]
-        titles = ["counters", "weeks", "own group", "other group", "unmatched", "low", "high"]
-        expect(row, titles, cells)
-
+    trials = {frozenset(WEEKDAYS): compare_errors(groups, tolerance, options)}
     estimates = run("estimate", *options, "short.csv")
     for row, (name, days) in zip(estimates, roads.items(), strict=True):
         group, apart, aadt = expand(days, patterns, tolerance)
@@ -177,11 +198,64 @@ def compare(counters, roads, tolerance):
         elif group is not None:
             weekdays = frozenset(day.weekday() for day in days)
             if weekdays not in trials:
-                trials[weekdays] = list(run_trials(groups, weekdays, tolerance))
+                trials[weekdays] = list(run_trials(groups, weekdays, tolerance, False))
             ends = error_range(trials[weekdays], groups, group)
             cells += [round(aadt * multiple) for multiple in [1, *ends]]
         expect(row, ["site", "days", "group", "difference", "aadt", "low", "high"], cells)
     print(f"at {tolerance}%, groups of {[len(group) for group in groups]} agree")
+
+
+def compare_same_days(counters, roads, tolerance):
+    options = ["gappy_permanent.csv", "--same-days", "--year", "2026", "--tolerance", str(tolerance)]
+    groups = form_groups(counters, tolerance)
+    patterns = dict(enumerate(map(mean_pattern, groups)))
+    factors = [day_factors(group) for group in groups]
+    table = run("factors", *options)
+    names = list(table[0])[1:]
+    assert len(names) == len(groups), (names, groups)
+    for row, day in zip(table, sorted(set().union(*factors)), strict=True):
+        cells = [f"{own[day]:.3f}" if day in own else "" for own in factors]
+        expect(row, ["date", *names], [day, *cells])
+
+    trials = {frozenset(WEEKDAYS): compare_errors(groups, tolerance, options)}
+    titles = ["site", "year", "days", "shared", "group", "difference", "aadt", "low", "high"]
+    for year in 2026, 2027:
+        estimates = run("estimate", *options, "both_short.csv", "--counted", str(year))
+        for row, (name, all_days) in zip(estimates, roads.items(), strict=True):
+            days = {day: hours for day, hours in all_days.items() if day.year == year}
+            cells = [name, 2026, len(days)]
+            if len(days) < 3:
+                expect(row, titles, cells)
+                continue
+            group, apart, _ = expand(days, patterns, tolerance)
+            if group is None:
+                expect(row, titles, cells + ["", "unmatched", f"{apart}%"])
+                continue
+            shared = {day: hours for day, hours in days.items() if day in factors[group]}
+            cells += [len(shared), names[group], f"{apart}%"]
+            note = "under 3 shared days" if len(shared) < 3 else zeros_note(shared, patterns[group])
+            if note:
+                assert row["note"] == note, (row, note)
+            else:
+                weekdays = frozenset(day.weekday() for day in shared)
+                if weekdays not in trials:
+                    trials[weekdays] = list(run_trials(groups, weekdays, tolerance, True))
+                ends = error_range(trials[weekdays], groups, group)
+                cells += [round(scale_by_days(shared, factors[group]) * by) for by in [1, *ends]]
+            expect(row, titles, cells)
+    print(f"at {tolerance}%, they agree by the same days too")
+
+
+def write_two_years(source, target, is_kept):
+    """Repeats the counts 52 weeks later with a tenth more traffic, and keeps only some days."""
+    with open(target, "w") as out:
+        out.write("site,start,count\n")
+        for row in csv.DictReader(open(source)):
+            (first, time), count = row["start"].split(), int(row["count"])
+            for weeks, vehicles in (0, count), (52, count * 11 // 10):
+                day = date.fromisoformat(first) + timedelta(weeks=weeks)
+                if (day.year == 2027) == (weeks == 52) and is_kept(row["site"], day):
+                    out.write(f"{row['site']},{day} {time},{vehicles}\n")
 
 
 maker = Path(__file__).resolve().parent.parent / "examples" / "make_counts.py"
@@ -192,3 +266,20 @@ roads = usable_days("short.csv")
 # At the lower two, groups split and some weeks go astray. At the highest, there's one group.
 for tolerance in 3, 4.5, 12, 70:
     compare(counters, roads, tolerance)
+
+# Each counter loses days of its own, and all of them lose the 10th to the 14th of every other month.
+# They keep one day of each kind, so that they can still be measured. The file ends in August 2027.
+random.seed(1)
+kept = set()
+for each in counters:
+    needed = {kind(day): day for day in each.days}.values()
+    for day in YEAR + [day + timedelta(365) for day in YEAR[:230]]:
+        is_lost = random.random() < 0.1 or (day.month % 2 == 0 and 10 <= day.day <= 14)
+        if day in needed or not is_lost:
+            kept.add((each.name, day))
+write_two_years("permanent.csv", "gappy_permanent.csv", lambda site, day: (site, day) in kept)
+write_two_years("short.csv", "both_short.csv", lambda site, day: True)
+counters = [Counter(name, days) for name, days in usable_days("gappy_permanent.csv").items()]
+roads = usable_days("both_short.csv")
+for tolerance in 3, 4.5, 12, 70:
+    compare_same_days(counters, roads, tolerance)

@@ -12,7 +12,8 @@ pub type Counter {
   pub readonly pattern: Pattern,
 
   // Each usable day's total over the annual average. Unlike `days`, this has those of any year.
-  pub readonly levels: Map<Date, F64>,
+  // It's frozen because trials copy the counters many times over.
+  pub readonly levels: Frozen<Map<Date, F64>>,
 }
   // No season and no weekday is missing from its average.
   claim every kind in 0..kinds_of_day { @days.any(day => kind_of(day.date) == kind) }
@@ -66,7 +67,7 @@ pub fn measure(site: Site, year: Year) -> Counter {
     for edit level in hours { level /= annual_average }
   }
 
-  levels = Map.of(site.days, day => (day.date, F64(day.total()) / annual_average))
+  levels = Frozen.of(Map.of(site.days, day => (day.date, F64(day.total()) / annual_average)))
   Counter { name: site.name, days, annual_average, pattern: Pattern(hourly), levels }
 }
 

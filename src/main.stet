@@ -5,9 +5,11 @@ import io
 import system
 import ./clock { Year }
 import ./counters { Counter }
+import ./day_factors
 import ./days { Site }
 import ./expansion { Method }
 import ./groups { Group }
+import ./pattern
 import ./readings { Readings }
 import ./reports
 import ./shape { Difference }
@@ -112,10 +114,22 @@ spec fn chosen_tolerance(command: Command) -> Difference? {
   }
 }
 
+spec fn wants_same_days(command: Command) -> Bool {
+  match command {
+    :estimate(_, _, options) => options.same_days
+    :factors(_, options) | :errors(_, options) => options.same_days
+    :groups(_, _) | :days(_) => false
+  }
+}
+
 fn run(command: Command) -> Sheet {
   // The user's tolerance is the only one, for groups, short counts and trials alike.
   claim before groups.form_groups(_, used) { chosen_tolerance(command) == used }
   claim before expansion.assign(_, _, used) { chosen_tolerance(command) == used }
+
+  // No figure and no trial falls back on the kind of factor that wasn't asked for.
+  claim before day_factors.on(_, _) { wants_same_days(command) }
+  claim before pattern.Pattern.factor(_, _) { not wants_same_days(command) }
 
   match command {
     :estimate(permanent, short, options) => {

@@ -105,6 +105,7 @@ fn figures(
   method: Method,
   edit known_trials: Map<Weekdays, List<Trial>>,
 ) -> List<Text> {
+  require group < groups.size
   claim shows_figures(result, shared, groups[group], method)
 
   if shared.size < expansion.least_days {

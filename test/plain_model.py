@@ -206,7 +206,7 @@ def compare(counters, roads, tolerance):
 
 
 def compare_same_days(counters, roads, tolerance):
-    options = ["gappy_permanent.csv", "--same-days", "--year", "2026", "--tolerance", str(tolerance)]
+    options = ["gappy_permanent.csv", "--same-days", "--year=2026", f"--tolerance={tolerance}"]
     groups = form_groups(counters, tolerance)
     patterns = dict(enumerate(map(mean_pattern, groups)))
     factors = [day_factors(group) for group in groups]
@@ -267,8 +267,8 @@ roads = usable_days("short.csv")
 for tolerance in 3, 4.5, 12, 70:
     compare(counters, roads, tolerance)
 
-# Each counter loses days of its own, and all of them lose the 10th to the 14th of every other month.
-# They keep one day of each kind, so that they can still be measured. The file ends in August 2027.
+# Each counter loses days of its own, and all lose the 10th to the 14th of every other month. They
+# keep one day of each kind, so that they can still be measured. The file ends in August 2027.
 random.seed(1)
 kept = set()
 for each in counters:

@@ -1,13 +1,21 @@
 # Notes
 
 ## Open questions about the spec
-None.
+The ticket on directions doesn't say what happens when only one of them fails. A plain sum would
+hide that, so rules 1, 2 and 7 look at each direction too. That leaves two questions:
+- **May a site's directions change over time?** For now each day needs every direction that the
+  site has anywhere in the files, since one that's absent looks just like one that failed. So a
+  direction that's renamed or misspelled costs the site all of its days.
+- **Should a direction that's nearly empty be let off?** For now it's judged like any counter, since
+  its zeros look just like a dead one's. So the unused side of a one-way street, or a bus lane that
+  stands empty for hours, costs the road those days.
 
 ## Rules that must always hold
 1. A day is used only if it has exactly one count for each of its hours: 23 when the clocks go
-   forward, 25 when they go back, and otherwise 24.
+   forward, 25 when they go back, and otherwise 24. That goes for each of the site's directions.
 2. A dead counter's zeros never count as an empty road, in a figure or in judging another day.
    Zeros are told from an empty road by rule 7 and by the runs below, and README.md has the limits.
+   Traffic in one direction doesn't excuse a dead counter in another.
 3. A gap in a permanent counter's year doesn't tilt its average toward the seasons that are left.
 4. Counters share a group only if each is like every other one in it.
 5. A short count is only ever scaled by the group that it's most like. If it's like none, it's
@@ -16,16 +24,25 @@ None.
    scale it.
 7. No road gets an annual figure when, going by its group, its zeros hide both 3% of its traffic
    and ten vehicles a day. With `--same-days`, that's judged on its shared days alone.
+   Zeros in just one direction count too.
 8. A file with a start of 24:00 never gives a table.
 9. With `--same-days`, a figure rests only on dates that both the road and a counter in its group
    can use, and on three or more of them. It never falls back on month and weekday factors.
 10. `--same-days` changes no group and no match, and plays no part in any answer unless it's given.
+11. However many directions a site has, it's one road, or one permanent counter.
+12. No site has both whole-road rows and rows with a direction. `estimate` looks at the permanent
+    file apart from the short files.
+13. Files with no `direction` column give the same answers as they did before it was read.
 
 ## Other rules
 - The clocks are those of Europe/London, whatever the machine's zone is. Years run from 1848 to 9998.
-- An hour that's given twice spoils its day, even if the counts agree. Two directions have to be
-  added together first, or named as two sites. Two site names are two counters.
-- A file with two columns called site, start or count is refused. Other headings may repeat.
+- An hour that's given twice for one direction spoils its day, even if the counts agree. Two site
+  names are two counters.
+- A file with two columns called site, start, count or direction is refused. Other headings may
+  repeat.
+- A row with a blank count still gives its site that direction, or mixes it with the whole road. One
+  with no site, start or count is skipped, even if it has a direction.
+- The limit of 1,000,000 vehicles is on a row, and not on the sum of the directions.
 - A run of zeros is dead if 10 or more vehicles were expected in it. It spoils every day it touches.
   A missing hour ends a run. A road that really was closed looks the same, and loses those days too.
 - An hour is expected to carry the site's median for that hour, over the other working days or
@@ -35,6 +52,8 @@ None.
   until no more are found. A day that's been found dead stays dead.
 - It's never expected to carry less than 2% of its day's total or 2 vehicles from 07:00 to 19:00,
   0.5% in the hour before that and the four after, and 0.1% at night, each rounded down.
+- Each direction is judged for dead runs as if it were a counter alone, and so is their sum. The sum
+  is then judged again, with all of those dead days left out of its median.
 - A permanent counter needs a usable day for every weekday of every month. A missing day is taken
   to be the mean of the same weekday in its month.
 - The closest counters are grouped first. Each member has the same weight in its group's factors.
@@ -53,6 +72,9 @@ None.
   Days that are left out play no part in it.
 - It goes by the clock, and each day has its group's traffic for 24 hours. When the clocks go back,
   01:00 counts once, and is a zero only if both read zero. The hour that they skip isn't a zero.
+- Where only some directions read zero, what's missing is the group's traffic in that hour, less
+  what the others counted, and never under nothing. The two are put on one scale by that day's hours
+  in which no direction read zero. If it has none, the whole hour is missing.
 - A day of 23 or 25 hours counts for its real total, and has the same month and weekday factors as
   any Sunday.
 - A pretended count is one week from Monday to Sunday, cut down to the weekdays that the real count

@@ -4,7 +4,7 @@
 import time { Date }
 import ./clock
 import ./dead_counter
-import ./readings { Count, DayLog, Readings, SiteLog }
+import ./readings { Count, DayLog, Directions, Readings, SiteLog }
 
 pub type Day { pub readonly date: Date, pub readonly counts: List<Count> }
   claim @counts.size == clock.hours_in(@date)
@@ -59,11 +59,12 @@ spec fn is_screened(site: Site, logs: SiteLog) -> Bool {
     }
 }
 
-fn screen_site(name: Str, logs: SiteLog) -> Site {
-  proved require every date, log in logs { log.date == date }
-  claim result.name == name and is_screened(result, logs)
+fn screen_site(name: Str, directions: Directions) -> Site {
+  proved require readings.is_filed_by_date(directions)
+  claim result.name == name and is_screened(result, readings.add_up(directions))
 
   var site = Site { name, days: [], left_out: [] }
+  logs = readings.add_up(directions)
   dead = dead_counter.dead_dates(logs)
   dates = logs.keys().sorted()
   for done, date in dates {

@@ -1,5 +1,5 @@
 import random
-import ./samples { date, dates, header, rows_with, site_with }
+import ./samples { date, dates, direction_header, header, rows_with, site_with }
 
 // One day, from a logger that wrote a row with 10 vehicles for each of these hours.
 fn logged(day: Str, hours: [Int]) -> Site {
@@ -87,4 +87,36 @@ test "every day that's used would still be used with the dead days deleted" (see
   counted = dates("2026-05-01", "2026-05-31")[..counts.size / 24]
   used = used_dates(counted, counts)
   if not used.is_empty() { expect used_dates(used, counts) == used }
+}
+
+fn with_directions(rows: Str) -> Site {
+  var all = Readings.new()
+  all.add_csv(direction_header + rows)
+  [site] = screen(all) else panic("the rows are all one site's")
+  site
+}
+
+test "a day needs exactly one count for each hour in every direction" {
+  (faulty, sound) = each(("N", "S"), ("S", "N"))
+  row = "a,{faulty},2026-05-05 08:00,10\n"
+  (instead, flaw): (Text, Flaw) = each(
+    ("", :missing_hours),
+    ("a,{faulty},2026-05-05 08:00,\n", :missing_hours),
+    (row + row, :extra_hour),
+    ("a,{sound},2026-05-05 08:00,10\n", :extra_hour),
+  )
+  counted = dates("2026-05-04", "2026-05-06")
+  rows = rows_with("a,N", counted, (_, _) => 10) + rows_with("a,S", counted, (_, _) => 10)
+  site = with_directions(rows.replace(row, instead))
+  expect site.days.map(day => day.total()) == [480, 480]
+  expect site.left_out == [LeftOut { date: date("2026-05-05"), flaw }]
+}
+
+test "a day that a direction has no rows for isn't taken for the whole road" {
+  site = with_directions(
+    rows_with("a,N", dates("2026-05-04", "2026-05-05"), (_, _) => 10)
+      + rows_with("a,S", dates("2026-05-05", "2026-05-06"), (_, _) => 5)
+  )
+  expect site.days.map(day => (Int(day.date.day), day.total())) == [(5, 360)]
+  expect site.flaws() == [:missing_hours, :missing_hours]
 }

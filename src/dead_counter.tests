@@ -1,5 +1,6 @@
 import random
 import time { Date }
+import ./readings { whole_road }
 import ./samples { date, dates, readings_with, site_with }
 
 // The days of the month that are judged dead, in the week from Monday 4 May.
@@ -119,7 +120,7 @@ test "chance alone seldom makes a lane look dead" {
 
 // What's expected in one slot of a day, at a site that counted these dates.
 fn expected_at(day: Str, slot: Int, counted: [Date], traffic: fn(Date, Int) -> Int?) -> Int {
-  logs = readings_with("a", counted, traffic).sites["a"]
+  logs = readings_with("a", counted, traffic).sites["a"][whole_road]
   expected_count(logs, Set(), logs[date(day)], slot)
 }
 

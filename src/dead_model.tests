@@ -5,6 +5,7 @@ import random
 import time { Date }
 import ./clock
 import ./dead_counter
+import ./readings { whole_road }
 import ./samples { date, readings_with }
 
 data Hour { date: Date, shown: Int, count: Int? }
@@ -82,7 +83,7 @@ test "a complete day is dead exactly when the plain model says so" (seed: u64) {
     hours[next - 1].count
   })
 
-  logs = readings.sites["a"]
+  logs = readings.sites["a"][whole_road]
   (found, dead) = (dead_counter.dead_dates(logs), dead_dates(hours, Set()))
   for day, log in logs {
     if log.slots.all(count => count is not none) {

@@ -17,6 +17,7 @@ import ./sheet { Sheet }
 
 // Estimates annual average daily traffic (AADT) from short counts.
 // Each file is CSV with the columns site, start and count, and a row for each hour.
+// If it also has a direction column, each site's directions are added up.
 data Options {
   csv: Bool,  // print CSV
   command: Command,

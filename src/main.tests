@@ -2,7 +2,7 @@
 import time
 import server/scenarios { CommandResult, run_command, start_command, write_file }
 import ./roads { Road, commuter, visitor }
-import ./samples { dates, first_weeks, header, rows_with, whole_year }
+import ./samples { dates, direction_header, first_weeks, header, rows_with, whole_year }
 
 fn with_tool(scene: fn()) { scenarios.run(main, autostart: false, scene) }
 
@@ -600,5 +600,118 @@ test "with --same-days, the reasons for having no range are the same" with scena
       "Even,2026,3,0,3,general,0.0%,480,,,no range: one counter in group",
       "Mondays,2026,5,0,3,commuter,0.0%,600,,,no range: too few trials",
     ]
+  })
+}
+
+// One direction of a commuter road with `daily` vehicles a day. It carries `percent.0` of the
+// traffic before noon, and `percent.1` after.
+fn direction_rows(name: Str, counted: [time.Date], daily: Int, percent: (Int, Int)) -> Text {
+  rows_with(name, counted, (_, hour) => {
+    per_thousand[hour] * daily * (if hour < 12 { percent.0 } else { percent.1 }) / 100_000
+  })
+}
+
+// A road that's busy one way in the morning, and the other way at night.
+fn tidal_rows(name: Str, counted: [time.Date], daily: Int) -> Text {
+  direction_rows("{name},N", counted, daily, (80, 20))
+    + direction_rows("{name},S", counted, daily, (20, 80))
+}
+
+fn three_days() -> List<time.Date> { dates("2026-06-01", "2026-06-03") }
+
+test "days shows the sum of a site's directions" with scenarios {
+  with_tool(() => {
+    rows = tidal_rows("C1", three_days()[..1], 1000) + tidal_rows("C1", three_days()[1..2], 2000)
+    write_file("two.csv", direction_header + rows)
+    expect run_command("days two.csv --csv") == CommandResult {
+      stdout: """
+        site,date,hours,vehicles,status
+        C1,2026-06-01,24,1000,usable
+        C1,2026-06-02,24,2000,usable
+
+        """,
+    }
+  })
+}
+
+fn write_short_directions() {
+  write_file(
+    "short.csv",
+    direction_header
+      + direction_rows("Lanes,lane 1", three_days(), 5000, (40, 40))
+      + direction_rows("Lanes,lane 2", three_days(), 5000, (48, 12))
+      + direction_rows("Lanes,lane 3", three_days(), 5000, (12, 48))
+      + commuter_rows("One way,westbound", three_days(), 1000)
+      + tidal_rows("Tidal", dates("2026-06-01", "2026-06-07"), 2000)
+      + commuter_rows("Whole,", three_days(), 3000),
+  )
+}
+
+test "however many directions a short count has, it's one road" with scenarios {
+  with_tool(() => {
+    write_one_counter()
+    write_short_directions()
+    expect run_command("estimate permanent.csv short.csv --csv") == CommandResult {
+      stdout: """
+        site,year,days,left out,group,difference,aadt,low,high,note
+        Lanes,2026,3,0,commuter,0.0%,5000,,,no range: one counter in group
+        One way,2026,3,0,commuter,0.0%,1000,,,no range: one counter in group
+        Tidal,2026,7,0,commuter,0.0%,2000,,,no range: one counter in group
+        Whole,2026,3,0,commuter,0.0%,3000,,,no range: one counter in group
+
+        """,
+    }
+  })
+}
+
+fn write_north_and_south() {
+  write_file("north.csv", direction_header + direction_rows("C2,N", three_days(), 4000, (80, 20)))
+  var south = "Count,Start,Site, DIRECTION \n"
+  for at, row in direction_rows("C2", three_days(), 4000, (20, 80)).lines() {
+    south.add("{row.split(',').list().reversed().join(",")},{["S", " S "][at % 2]}\n")
+  }
+
+  write_file("south.csv", south)
+}
+
+test "a site's directions may come in different files" with scenarios {
+  with_tool(() => {
+    write_one_counter()
+    write_north_and_south()
+    expect rows_from("estimate permanent.csv north.csv south.csv")
+      == ["C2,2026,3,0,commuter,0.0%,4000,,,no range: one counter in group"]
+  })
+}
+
+test "a permanent site's directions are one counter, with --same-days too" with scenarios {
+  with_tool(() => {
+    write_file("both-ways.csv", direction_header + tidal_rows("P", first_weeks(), 1000))
+    expect rows_from("groups both-ways.csv") == ["commuter,P,2026,84,1000"]
+
+    // The short count P is of the whole road, though the permanent counter P has directions.
+    write_short_directions()
+    write_file("named.csv", header + commuter_rows("P", three_days(), 2000))
+    expect run_command("estimate both-ways.csv short.csv named.csv --same-days --csv")
+      == CommandResult {
+        stdout: """
+          site,year,days,left out,shared,group,difference,aadt,low,high,note
+          Lanes,2026,3,0,3,commuter,0.0%,5000,,,no range: one counter in group
+          One way,2026,3,0,3,commuter,0.0%,1000,,,no range: one counter in group
+          P,2026,3,0,3,commuter,0.0%,2000,,,no range: one counter in group
+          Tidal,2026,7,0,7,commuter,0.0%,2000,,,no range: one counter in group
+          Whole,2026,3,0,3,commuter,0.0%,3000,,,no range: one counter in group
+
+          """,
+      }
+  })
+}
+
+test "a file with two direction columns is refused" with scenarios {
+  with_tool(() => {
+    write_file("twice.csv", "site,direction,start,count,Direction\nC1,N,2026-06-01 00:00,8,N\n")
+    expect run_command("days twice.csv") == CommandResult {
+      exit_code: 1,
+      stderr: "aadt: twice.csv: line 1: two columns are called direction\n",
+    }
   })
 }

@@ -1,12 +1,14 @@
-// What the counters reported, sorted into sites, days and hours. Nothing is judged here.
+// What the counters reported, by site, direction, day and hour. Nothing is judged here.
 
 import csv
 import time { Date }
 import unicode
 import ./clock
 
+pub type Count = Int where it >= 0
+
 // No road carries a million vehicles in an hour.
-pub type Count = Int where 0 <= it <= 1_000_000
+const most_in_a_row = 1_000_000
 
 pub type DayLog {
   pub readonly date: Date,
@@ -16,12 +18,21 @@ pub type DayLog {
 }
   claim @slots.size == clock.hours_in(@date)
 
+// The days of one of a site's directions, or of their sum.
 pub type SiteLog = Map<Date, DayLog>
 
-pub type Readings { pub readonly sites: Map<Text, SiteLog> }
-  claim every _, logs in @sites {
+// By name. A site that's counted as a whole has just `whole_road`.
+pub type Directions = Map<Text, SiteLog>
+pub const whole_road = ""
+
+pub spec fn is_filed_by_date(directions: Directions) -> Bool {
+  every _, logs in directions {
     every date, log in logs { log.date == date }
   }
+}
+
+pub type Readings { pub readonly sites: Map<Text, Directions> }
+  claim every _, directions in @sites { is_filed_by_date(directions) }
 
 pub type BadLine { pub line: Int, pub problem: Text }
 
@@ -46,11 +57,39 @@ fn DayLog.record(edit self, position: clock.Position, count: Count) {
   if slot is some(at) and @slots[at] is none { @slots[at] = count } else { @has_extra_hour = true }
 }
 
+// The road's count for an hour, which it has only if every direction does.
+fn sum_at(directions: Directions, date: Date, slot: Int) -> Count? {
+  var sum: Count = 0
+  for _, logs in directions { sum += try (try logs.get(date)).slots[slot] }
+  sum
+}
+
+fn sum_on(directions: Directions, date: Date) -> DayLog {
+  DayLog {
+    date,
+    slots: List.filled_by(clock.hours_in(date), slot => sum_at(directions, date, slot)),
+    has_extra_hour: directions.any((_, logs) => logs.get(date) is some(log) and log.has_extra_hour),
+  }
+}
+
+// The whole road, on each date that any of its directions has.
+pub fn add_up(directions: Directions) -> SiteLog {
+  var road = SiteLog()
+  for _, logs in directions {
+    for date, _ in logs {
+      if not road.has(date) { road[date] = sum_on(directions, date) }
+    }
+  }
+
+  road
+}
+
 pub fn Readings.new() -> Readings { Readings { sites: Map() } }
 
-// An hour with no count still shows that the site and the day exist.
-pub fn Readings.add(edit self, site: Str, stamp: clock.Stamp, count: Count?) {
-  edit days = @sites.get_or_insert_by(site, () => Map())
+// An hour with no count still shows that the site, the direction and the day exist.
+pub fn Readings.add(edit self, site: Str, direction: Str, stamp: clock.Stamp, count: Count?) {
+  edit directions = @sites.get_or_insert_by(site, () => Map())
+  edit days = directions.get_or_insert_by(direction, () => Map())
   edit day = days.get_or_insert_by(stamp.date, () => DayLog.new(stamp.date))
   if count is some(vehicles) { day.record(stamp.position, vehicles) }
 }
@@ -66,11 +105,11 @@ table Problem     | message: Str {
 fn read_count(cell: Str) -> Count? {
   if cell.is_empty() { return none }
   number = cell.parse_digits(10) else fail Problem.bad_count
-  count = Count.of(number) else fail Problem.bad_count
-  count
+  if number > most_in_a_row { fail Problem.bad_count }
+  Count(number)
 }
 
-fn Readings.add_row(edit self, site: Str, start: Str, count: Str) {
+fn Readings.add_row(edit self, site: Str, direction: Str, start: Str, count: Str) {
   // A spreadsheet writes an empty row as commas.
   if site.is_empty() and start.is_empty() and count.is_empty() { return }
   if site.is_empty() { fail Problem.no_site }
@@ -82,17 +121,21 @@ fn Readings.add_row(edit self, site: Str, start: Str, count: Str) {
     }
   }
 
-  @add(site, stamp, read_count(count))
+  @add(site, direction, stamp, read_count(count))
 }
 
 // `header` is at the file's first row.
-fn find_column(header: csv.Reader, name: Str) -> Int {
+fn find_column(header: csv.Reader, name: Str) -> Int? {
   names = header.row.map(each => each.trim().lower_ascii())
   if names.count(each => each == name) > 1 {
     fail BadLine { line: header.line, problem: "two columns are called {name}" }
   }
 
   names.find_where(each => each == name)
+}
+
+fn needed_column(header: csv.Reader, name: Str) -> Int {
+  find_column(header, name)
     else fail BadLine { line: header.line, problem: "there's no column called {name}" }
 }
 
@@ -102,9 +145,10 @@ pub fn Readings.add_csv(edit self, text: Str) {
     var rows = csv.reader(text, ',')
     if not rows.next() { fail BadLine { line: 1, problem: "the file is empty" } }
     width = rows.row.size
-    site = find_column(rows, "site")
-    start = find_column(rows, "start")
-    count = find_column(rows, "count")
+    site = needed_column(rows, "site")
+    start = needed_column(rows, "start")
+    count = needed_column(rows, "count")
+    direction = find_column(rows, "direction")
     while rows.next() {
       if rows.row.size != width {
         fail csv.ParseError { line: rows.line, kind: :wrong_cell_count }
@@ -112,6 +156,7 @@ pub fn Readings.add_csv(edit self, text: Str) {
 
       @add_row(
         unicode.trim(rows.row[site]),
+        if direction is some(column) { unicode.trim(rows.row[column]) } else { whole_road },
         rows.row[start].trim(),
         rows.row[count].trim(),
       ) catch e {

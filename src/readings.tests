@@ -1,4 +1,4 @@
-import ./samples { date }
+import ./samples { date, direction_header }
 
 fn parse(text: Str) -> Readings {
   var readings = Readings.new()
@@ -7,7 +7,7 @@ fn parse(text: Str) -> Readings {
 }
 
 fn day_from(day: Str, rows: Str) -> DayLog {
-  parse("site,start,count\n{rows}").sites["a"][date(day)]
+  parse("site,start,count\n{rows}").sites["a"][whole_road][date(day)]
 }
 
 test "columns are found by name, and rows may come in any order" {
@@ -16,13 +16,13 @@ test "columns are found by name, and rows may come in any order" {
       + " 5 ,b,,2026-05-04 08:00\r\n6,\"Pont, Llŷn \",,2026-05-04 08:00\r\n"
   )
   expect readings.sites.keys() == ["Pont, Llŷn", "b"]
-  day = readings.sites["Pont, Llŷn"][date("2026-05-04")]
+  day = readings.sites["Pont, Llŷn"][whole_road][date("2026-05-04")]
   expect day.slots[7] is none and day.slots[8] == 6 and day.slots[9] == 7
 }
 
 test "two other columns may have the same name" {
   readings = parse("site,start,flag,count,{each("flag", "Flag")}\na,2026-05-04 08:00,ok,7,ok\n")
-  expect readings.sites["a"][date("2026-05-04")].slots[8] == 7
+  expect readings.sites["a"][whole_road][date("2026-05-04")].slots[8] == 7
 }
 
 test "a blank count is a missing hour and not a zero" {
@@ -65,7 +65,7 @@ test "any date and hour is stored or refused" (day: Date, hour: time.Hour, is_ut
     return
   }
 
-  expect readings.sites["a"].size == 1
+  expect readings.sites["a"][whole_road].size == 1
 }
 
 // Ways to write an hour on 24 January 2024, when Wales was on GMT.
@@ -148,4 +148,30 @@ test "a column that's read can't be given twice, and a row can't have an extra c
   twice = each("site", "Start", " count")
   expect parse("site,start,count,{twice}\n") fails BadLine { line: 1, .. }
   expect parse("site,start,count\na,2026-05-04 08:00,1,234") fails BadLine { line: 2, .. }
+}
+
+test "a direction is trimmed and compared as a site is, and a blank one is the whole road" {
+  readings = parse(
+    "site,start,count, Direction \na,2026-05-04 08:00,1,N\na,2026-05-04 09:00,1,\u{a0}N \n"
+      + "a,2026-05-04 08:00,1,n\nb,2026-05-04 08:00,1,\u{a0}\n,,,N\n"
+  )
+  expect readings.sites.keys() == ["a", "b"]
+  expect readings.sites["a"].keys() == ["N", "n"]
+  expect readings.sites["b"].keys() == [whole_road]
+}
+
+fn sum_from(day: Str, rows: Str) -> DayLog {
+  add_up(parse(direction_header + rows).sites["a"])[date(day)]
+}
+
+test "an hour's directions are added up, even past the limit on one row" {
+  rows = ["1", "2", "3"].map(lane => "a,lane {lane},2026-05-04 08:00,1000000\n").join("")
+  expect sum_from("2026-05-04", rows).slots[8] == 3_000_000
+}
+
+test "each direction has its own two 01:00 rows in autumn, however they're interleaved" {
+  order = each(["N,1", "N,2", "S,10", "S,20"], ["N,1", "S,10", "S,20", "N,2"])
+  rows = order.map(row => "a,{row.replace(",", ",2026-10-25 01:00,")}\n").join("")
+  day = sum_from("2026-10-25", rows)
+  expect day.slots[1] == 11 and day.slots[2] == 22 and not day.has_extra_hour
 }

@@ -2,7 +2,7 @@
 import time { Date }
 import ./clock
 import ./days { Site }
-import ./readings { Readings }
+import ./readings { Readings, whole_road }
 
 pub fn date(text: Str) -> Date { Date.parse(text) else panic("a test's date is valid") }
 
@@ -14,7 +14,7 @@ pub fn readings_with(name: Str, counted: [Date], traffic: fn(Date, Int) -> Int?)
   for day in counted {
     for slot, hour in clock.clock_hours(day) {
       count = traffic(day, hour)
-      all.add(name, clock.Stamp { date: day, position: :slot(slot) }, count)
+      all.add(name, whole_road, clock.Stamp { date: day, position: :slot(slot) }, count)
     }
   }
 
@@ -39,6 +39,9 @@ pub fn rows_with(name: Str, counted: [Date], traffic: fn(Date, Int) -> Int) -> T
 }
 
 pub const header = "site,start,count\n"
+
+// For rows with a name such as "A470,N".
+pub const direction_header = "site,direction,start,count\n"
 
 pub fn whole_year() -> List<Date> { dates("2026-01-01", "2026-12-31") }
 

@@ -715,3 +715,23 @@ test "a file with two direction columns is refused" with scenarios {
     }
   })
 }
+
+const mixed = "the site has both rows with a direction and rows for the whole road"
+
+test "a site can't have both directions and the whole road, in one file or several" with scenarios {
+  with_tool(() => {
+    write_file(
+      "mixed.csv",
+      direction_header
+        + "C1,N,2026-06-01 00:00,8\nC1,S,2026-06-01 00:00,2\nC1,,2026-06-01 00:00,10\n",
+    )
+    expect run_command("days mixed.csv")
+      == CommandResult { exit_code: 1, stderr: "aadt: mixed.csv: line 4: {mixed}\n" }
+
+    write_one_counter()
+    write_north_and_south()
+    write_file("september.csv", header + "C2,2026-09-07 00:00,40\n")
+    expect run_command("estimate permanent.csv north.csv south.csv september.csv")
+      == CommandResult { exit_code: 1, stderr: "aadt: september.csv: line 2: {mixed}\n" }
+  })
+}

@@ -34,6 +34,9 @@ pub spec fn is_filed_by_date(directions: Directions) -> Bool {
 pub type Readings { pub readonly sites: Map<Text, Directions> }
   claim every _, directions in @sites { is_filed_by_date(directions) }
 
+  // No vehicle is counted both in its direction and in the whole road.
+  claim every _, directions in @sites { not directions.has(whole_road) or directions.size == 1 }
+
 pub type BadLine { pub line: Int, pub problem: Text }
 
 fn DayLog.new(date: Date) -> DayLog {
@@ -88,7 +91,15 @@ pub fn Readings.new() -> Readings { Readings { sites: Map() } }
 
 // An hour with no count still shows that the site, the direction and the day exist.
 pub fn Readings.add(edit self, site: Str, direction: Str, stamp: clock.Stamp, count: Count?) {
+  claim fails
+    == ((old @sites).get(site) is some(known)
+      and known.any((other, _) => { (other == whole_road) != (direction == whole_road) }))
+
   edit directions = @sites.get_or_insert_by(site, () => Map())
+  if not directions.is_empty() and directions.has(whole_road) != (direction == whole_road) {
+    fail Problem.mixed
+  }
+
   edit days = directions.get_or_insert_by(direction, () => Map())
   edit day = days.get_or_insert_by(stamp.date, () => DayLog.new(stamp.date))
   if count is some(vehicles) { day.record(stamp.position, vehicles) }
@@ -100,6 +111,7 @@ table Problem     | message: Str {
   not_on_the_hour | "the start isn't on the hour"
   end_of_day      | "the start is 24:00, but each time must be when the hour begins"
   bad_count       | "the count isn't blank or a whole number from 0 to 1,000,000"
+  mixed           | "the site has both rows with a direction and rows for the whole road"
 }
 
 fn read_count(cell: Str) -> Count? {

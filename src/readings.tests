@@ -175,3 +175,10 @@ test "each direction has its own two 01:00 rows in autumn, however they're inter
   day = sum_from("2026-10-25", rows)
   expect day.slots[1] == 11 and day.slots[2] == 22 and not day.has_extra_hour
 }
+
+test "the first row that mixes a direction with the whole road is bad, even with no count" {
+  (first, later) = each(("N", ""), ("", "N"))
+  rows = "a,{first},2026-05-04 08:00,{each("7", "")}\nb,{later},2026-05-04 08:00,7\n"
+    + "a,{later},2027-09-07 09:00,{each("7", "")}\n".repeat(2)
+  expect parse(direction_header + rows) fails BadLine { line: 4, .. }
+}

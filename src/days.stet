@@ -4,7 +4,7 @@
 import time { Date }
 import ./clock
 import ./dead_counter
-import ./readings { Count, DayLog, Directions, Readings, SiteLog }
+import ./readings { Count, DayLog, Directions, Readings }
 
 pub type Day { pub readonly date: Date, pub readonly counts: List<Count> }
   claim @counts.size == clock.hours_in(@date)
@@ -22,8 +22,10 @@ spec fn is_complete(log: DayLog) -> Bool {
   not log.has_extra_hour and every slot in log.slots { slot is not none }
 }
 
-spec fn is_usable(logs: SiteLog, log: DayLog) -> Bool {
-  is_complete(log) and not dead_counter.dead_dates(logs).has(log.date)
+// `log` is a day of the directions' sum.
+spec fn is_usable(directions: Directions, log: DayLog) -> Bool {
+  is_complete(log)
+    and not dead_counter.dead_in_any(directions, readings.add_up(directions)).has(log.date)
 }
 
 spec fn is_copy(day: Day, log: DayLog) -> Bool {
@@ -45,13 +47,14 @@ fn usable_day(log: DayLog, dead: Set<Date>) -> Day {
 }
 
 // Each day that was logged is used or else listed as left out, and the usable ones are all used.
-spec fn is_screened(site: Site, logs: SiteLog) -> Bool {
+spec fn is_screened(site: Site, directions: Directions) -> Bool {
+  logs = readings.add_up(directions)
   site.days.size + site.left_out.size == logs.size
     and (every day in site.days {
-      any _, log in logs { is_usable(logs, log) and is_copy(day, log) }
+      any _, log in logs { is_usable(directions, log) and is_copy(day, log) }
     })
     and every _, log in logs {
-      if is_usable(logs, log) {
+      if is_usable(directions, log) {
         site.days.any(day => is_copy(day, log))
       } else {
         site.left_out.any(day => day.date == log.date)
@@ -61,20 +64,20 @@ spec fn is_screened(site: Site, logs: SiteLog) -> Bool {
 
 fn screen_site(name: Str, directions: Directions) -> Site {
   proved require readings.is_filed_by_date(directions)
-  claim result.name == name and is_screened(result, readings.add_up(directions))
+  claim result.name == name and is_screened(result, directions)
 
   var site = Site { name, days: [], left_out: [] }
   logs = readings.add_up(directions)
-  dead = dead_counter.dead_dates(logs)
+  dead = dead_counter.dead_in_any(directions, logs)
   dates = logs.keys().sorted()
   for done, date in dates {
     invariant site.name == name and site.days.size + site.left_out.size == done
     invariant every day in site.days {
-      any _, log in logs { is_usable(logs, log) and is_copy(day, log) }
+      any _, log in logs { is_usable(directions, log) and is_copy(day, log) }
     }
 
     invariant every at in 0..done {
-      if is_usable(logs, logs[dates[at]]) {
+      if is_usable(directions, logs[dates[at]]) {
         site.days.any(day => is_copy(day, logs[dates[at]]))
       } else {
         site.left_out.any(day => day.date == dates[at])

@@ -120,3 +120,39 @@ test "a day that a direction has no rows for isn't taken for the whole road" {
   expect site.days.map(day => (Int(day.date.day), day.total())) == [(5, 360)]
   expect site.flaws() == [:missing_hours, :missing_hours]
 }
+
+// The days that are left out in the week from Monday 4 May, all of which have to be dead.
+fn dead_days(north: fn(Date, Int) -> Int, south: fn(Date, Int) -> Int) -> List<Int> {
+  week = dates("2026-05-04", "2026-05-10")
+  site = with_directions(rows_with("a,N", week, north) + rows_with("a,S", week, south))
+  expect site.flaws().all(flaw => flaw == :dead_counter)
+  site.left_out.map(day => Int(day.date.day))
+}
+
+test "traffic in one direction doesn't hide a dead counter in the other" {
+  expect dead_days((_, _) => 50, (on, _) => if on.day >= 9 { 0 } else { 50 }) == [9, 10]
+  expect dead_days((on, hour) => if on.day == 6 and hour == 3 { 0 } else { 10 }, (_, _) => 50)
+    == [6]
+  expect dead_days((_, _) => 50, (_, _) => 0) == [4, 5, 6, 7, 8, 9, 10]
+}
+
+test "a quiet direction may be empty all night on a busy road" {
+  expect dead_days((_, _) => 500, (_, hour) => if 7 <= hour <= 20 { 4 } else { 0 }).is_empty()
+}
+
+fn six_but_for_a_gap(on: Date, hour: Int) -> Int {
+  if on.day == 8 and hour == 3 { 0 } else { 6 }
+}
+
+test "zeros in both directions are dead if ten vehicles were expected between them" {
+  expect dead_days(six_but_for_a_gap, (_, _) => 6).is_empty()
+  expect dead_days(six_but_for_a_gap, six_but_for_a_gap) == [8]
+}
+
+test "a dead direction's days don't lower what's expected of the whole road" {
+  found = dead_days(six_but_for_a_gap, (on, hour) => {
+    if on.day <= 6 { 0 } else { six_but_for_a_gap(on, hour) }
+  })
+
+  expect found == [4, 5, 6, 8]
+}

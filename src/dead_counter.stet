@@ -4,7 +4,7 @@
 
 import time { Date }
 import ./clock
-import ./readings { Count, DayLog, SiteLog }
+import ./readings { Count, DayLog, Directions, SiteLog }
 
 // If 10 vehicles are due, the chance that none comes is about 1 in 22,000.
 const too_many_to_miss = 10
@@ -209,23 +209,46 @@ spec fn has_cause(logs: SiteLog, dead: Set<Date>, date: Date) -> Bool {
 }
 
 // The days on which the counter was dead. Their zeros say nothing about the road, so once some are
-// found the rest are judged again without them, until no more turn up.
-pub fn dead_dates(logs: SiteLog) -> Set<Date> {
+// found the rest are judged again without them, until no more turn up. Those that are
+// `given` are taken to be dead from the start.
+pub fn dead_dates(logs: SiteLog, given: Set<Date> = Set()) -> Set<Date> {
   // A day that passes does so both with the dead days and without them.
   claim every date, log in logs {
-    result.has(date) or not (was_dead(logs, Set(), log) or was_dead(logs, result, log))
+    result.has(date) or not (was_dead(logs, given, log) or was_dead(logs, result, log))
   }
 
-  claim every date in result { has_cause(logs, result, date) }
+  claim result.has_all(given)
+  claim every date in result { given.has(date) or has_cause(logs, result, date) }
 
-  var dead = Set<Date>()
+  var dead = copy given
   loop {
-    invariant identical(dead, Set())
-      or every date, log in logs { dead.has(date) or not was_dead(logs, Set(), log) }
-    invariant every date in dead { has_cause(logs, dead, date) }
+    invariant identical(dead, given)
+      or every date, log in logs { dead.has(date) or not was_dead(logs, given, log) }
+    invariant dead.has_all(given)
+    invariant every date in dead { given.has(date) or has_cause(logs, dead, date) }
 
     found = logs.keys().filter(date => not dead.has(date) and was_dead(logs, dead, logs[date]))
     if found.is_empty() { return dead }
     dead.extend(found)
   }
+}
+
+// The days on which any of a road's counters was dead. `road` is the sum of the directions. One
+// direction's traffic would hide another's zeros in that, so each is judged alone. The sum is
+// judged too, since zeros in all of them may miss ten vehicles only between them.
+pub fn dead_in_any(directions: Directions, road: SiteLog) -> Set<Date> {
+  proved require directions.size != 1 or identical(road, directions.value_at(0))
+  claim result.has_all(dead_dates(road))
+  claim every _, logs in directions { result.has_all(dead_dates(logs)) }
+  claim every date, log in road { result.has(date) or not was_dead(road, result, log) }
+  claim every date in result {
+    has_cause(road, result, date) or any _, logs in directions { dead_dates(logs).has(date) }
+  }
+
+  var dead = dead_dates(road)
+  if directions.size == 1 { return dead }
+  for _, logs in directions { dead.add_all(dead_dates(logs)) }
+
+  // A dead direction has lowered the sum on its days, which mustn't pass for what's usual.
+  dead_dates(road, dead)
 }

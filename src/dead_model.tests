@@ -5,7 +5,8 @@ import random
 import time { Date }
 import ./clock
 import ./dead_counter
-import ./readings { whole_road }
+import ./days
+import ./readings { Readings, whole_road }
 import ./samples { date, readings_with }
 
 data Hour { date: Date, shown: Int, count: Int? }
@@ -52,8 +53,13 @@ fn dead_dates(hours: [Hour], known: Set<Date>) -> Set<Date> {
 fn made_up_hours(edit rng: random.Rng) -> List<Hour> {
   start = date(["2026-03-14", "2026-10-10", "2026-12-20"][rng.below(3)])
   peak = [2, 5, 12, 40, 150][rng.below(5)]
+  counted = start.through(start.plus_days(rng.below(35)) else panic("it's in 2026 or 2027"))
+  hours_on(edit rng, counted, peak)
+}
+
+fn hours_on(edit rng: random.Rng, counted: [Date], peak: Int) -> List<Hour> {
   var hours = List<Hour>()
-  for day in start.through(start.plus_days(rng.below(35)) else panic("it's in 2026 or 2027")) {
+  for day in counted {
     for shown in clock.clock_hours(day) {
       count = rng.below(if 7 <= shown <= 20 { 2 * peak } else { min(peak, 8) })
       hours.push(Hour { date: day, shown, count })
@@ -90,4 +96,49 @@ test "a complete day is dead exactly when the plain model says so" (seed: u64) {
       expect (day, found.has(day)) == (day, dead.has(day))
     }
   }
+}
+
+// Two or three directions. Each has faults of its own, and shares most of the first one's.
+fn made_up_directions(edit rng: random.Rng) -> List<List<Hour>> {
+  first = made_up_hours(edit rng)
+  counted = Set.of(first.map(hour => hour.date)).keys()
+  var directions: List<List<Hour>> = [first]
+  for _ in 0..1 + rng.below(2) {
+    var hours = hours_on(edit rng, counted, [3, 5, 12][rng.below(3)])
+    for at, hour in first {
+      if hour.count == 0 and rng.chance(0.7) { hours[at].count = 0 }
+    }
+
+    directions.push(hours)
+  }
+
+  directions
+}
+
+test "a road with directions has exactly the days and counts that the model says" (seed: u64) {
+  var rng = random.new(seed), all = Readings.new()
+  directions = made_up_directions(edit rng)
+  var road = copy directions[0], dead = Set<Date>()
+  for at, edit hour in road {
+    counts = directions.filter_map(hours => hours[at].count)
+    hour.count = if counts.size == directions.size { counts.sum() } else { none }
+  }
+
+  for lane, hours in directions {
+    dead.add_all(dead_dates(hours, Set()))
+    for day, logged in hours.group_by(hour => hour.date) {
+      if vehicles_in(logged) == 0 { dead.add(day) }
+      for slot, hour in logged {
+        all.add("a", "lane {lane}", clock.Stamp { date: day, position: :slot(slot) }, hour.count)
+      }
+    }
+  }
+
+  dead = dead_dates(road, dead.union(dead_dates(road, Set())))
+  expected = road
+    .group_by(hour => hour.date)
+    .filter((day, hours) => not dead.has(day) and hours.all(hour => hour.count is not none))
+    .map((day, hours) => (day, hours.filter_map(hour => hour.count)))
+  expect days.screen(all)[0].days.map(day => (day.date, day.counts.map(count => Int(count))))
+    == expected
 }

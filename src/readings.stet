@@ -77,6 +77,7 @@ fn sum_on(directions: Directions, date: Date) -> DayLog {
 
 // The whole road, on each date that any of its directions has.
 pub fn add_up(directions: Directions) -> SiteLog {
+  if directions.size == 1 { return directions.value_at(0) }
   var road = SiteLog()
   for _, logs in directions {
     for date, _ in logs {

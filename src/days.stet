@@ -6,7 +6,12 @@ import ./clock
 import ./dead_counter
 import ./readings { Count, DayLog, Directions, Readings }
 
-pub type Day { pub readonly date: Date, pub readonly counts: List<Count> }
+pub type Day {
+  pub readonly date: Date,
+  pub readonly counts: List<Count>,
+  // For each hour of the clock, whether any of the site's directions read zero.
+  pub readonly has_zero: [Bool; 24],
+}
   claim @counts.size == clock.hours_in(@date)
   claim @counts.sum() > 0
 
@@ -32,24 +37,45 @@ spec fn is_copy(day: Day, log: DayLog) -> Bool {
   day.date == log.date and every at, count in day.counts { log.slots.get(at) == some(some(count)) }
 }
 
-fn usable_day(log: DayLog, dead: Set<Date>) -> Day {
+fn zeros_on(directions: Directions, date: Date) -> [Bool; 24] {
+  claim every hour in 0..24 {
+    result[hour] == any _, logs in directions {
+      logs.get(date) is some(log) and readings.reads_zero(log, hour)
+    }
+  }
+
+  var has_zero = [false; 24]
+  for _, logs in directions {
+    log = logs.get(date) else continue
+    for hour, is_zero in log.zero_hours() {
+      if is_zero { has_zero[hour] = true }
+    }
+  }
+
+  has_zero
+}
+
+fn usable_day(directions: Directions, log: DayLog, dead: Set<Date>) -> Day {
   proved require log.total() > 0 or dead.has(log.date)
   claim succeeds == (is_complete(log) and not dead.has(log.date))
   claim if succeeds {
     result.date == log.date and every at, count in result.counts { log.slots[at] == count }
   }
 
+  claim if succeeds { result.has_zero == zeros_on(directions, log.date) }
+
   if log.has_extra_hour { fail Flaw.extra_hour }
   var counts = List<Count>()
   for slot in log.slots { counts.push(slot else fail Flaw.missing_hours) }
   if dead.has(log.date) { fail Flaw.dead_counter }
-  Day { date: log.date, counts }
+  Day { date: log.date, counts, has_zero: zeros_on(directions, log.date) }
 }
 
 // Each day that was logged is used or else listed as left out, and the usable ones are all used.
 spec fn is_screened(site: Site, directions: Directions) -> Bool {
   logs = readings.add_up(directions)
   site.days.size + site.left_out.size == logs.size
+    and (every day in site.days { day.has_zero == zeros_on(directions, day.date) })
     and (every day in site.days {
       any _, log in logs { is_usable(directions, log) and is_copy(day, log) }
     })
@@ -72,6 +98,7 @@ fn screen_site(name: Str, directions: Directions) -> Site {
   dates = logs.keys().sorted()
   for done, date in dates {
     invariant site.name == name and site.days.size + site.left_out.size == done
+    invariant every day in site.days { day.has_zero == zeros_on(directions, day.date) }
     invariant every day in site.days {
       any _, log in logs { is_usable(directions, log) and is_copy(day, log) }
     }
@@ -84,7 +111,7 @@ fn screen_site(name: Str, directions: Directions) -> Site {
       }
     }
 
-    day = usable_day(logs[date], dead) catch flaw {
+    day = usable_day(directions, logs[date], dead) catch flaw {
       site.left_out.push(LeftOut { date, flaw })
       continue
     }

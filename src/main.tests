@@ -735,3 +735,68 @@ test "a site can't have both directions and the whole road, in one file or sever
       == CommandResult { exit_code: 1, stderr: "aadt: september.csv: line 2: {mixed}\n" }
   })
 }
+
+fn estimates_for_directions(short_rows: Str, options: Str = "") -> List<Text> {
+  write_one_counter()
+  write_file("short.csv", direction_header + short_rows)
+  rows_from("estimate permanent.csv short.csv{options}")
+}
+
+fn is_night(_date: time.Date, hour: Int) -> Bool { hour >= 22 or hour < 6 }
+
+test "one direction that stops every night gives no figure, if it hides enough" with scenarios {
+  with_tool(() => {
+    // The night has 7.5% of the traffic, and N has two fifths of one road and a fifth of the other.
+    rows = rows_with_zeros("At,N", three_days(), 400, is_night)
+      + commuter_rows("At,S", three_days(), 600)
+      + rows_with_zeros("Under,N", three_days(), 200, is_night)
+      + commuter_rows("Under,S", three_days(), 800)
+    expect estimates_for_directions(rows) == [
+      "At,2026,3,0,commuter,2.9%,,,,suspect zeros: 3.0% of traffic missing",
+      "Under,2026,3,0,commuter,1.4%,985,,,no range: one counter in group",
+    ]
+    expect estimates_for_directions(rows, " --same-days")[0]
+      == "At,2026,3,0,3,commuter,2.9%,,,,suspect zeros: 3.0% of traffic missing"
+  })
+}
+
+test "a direction's zeros hide nothing if the road's traffic all went the other way"
+    with scenarios {
+  with_tool(() => {
+    rows = rows_with_zeros("A,N", three_days(), 400, is_night)
+      + rows_with("A,S", three_days(), (date, hour) => {
+        per_thousand[hour] * (if is_night(date, hour) { 5 } else { 3 }) / 5
+      })
+
+    expect estimates_for_directions(rows)
+      == ["A,2026,3,0,commuter,0.0%,1000,,,no range: one counter in group"]
+  })
+}
+
+test "zeros in every direction hide as much as those of a whole road" with scenarios {
+  with_tool(() => {
+    rows = ["A,N", "A,S"].map(name => rows_with_zeros(name, three_days(), 400, is_night)).join("")
+    expect estimates_for_directions(rows)
+      == ["A,2026,3,0,commuter,7.5%,,,,suspect zeros: 7.5% of traffic missing"]
+  })
+}
+
+test "if each hour has a zero in some direction, no traffic is vouched for" with scenarios {
+  with_tool(() => {
+    rows = [0, 1].map(lane => {
+      rows_with_zeros("A,{lane}", three_days(), 400, (_, hour) => hour % 2 == lane)
+    })
+
+    expect estimates_for_directions(rows.join(""))
+      == ["A,2026,3,0,commuter,0.0%,,,,suspect zeros: 100.0% of traffic missing"]
+  })
+}
+
+test "in a direction too, autumn's 01:00 counts once and spring's isn't a zero" with scenarios {
+  with_tool(() => {
+    counted = each(dates("2026-03-27", "2026-03-29"), dates("2026-10-23", "2026-10-25"))
+    rows = rows_with_zeros("A,N", counted, 800, is_night) + commuter_rows("A,S", counted, 200)
+    share = if counted[0].month == 3 { "5.9" } else { "6.0" }
+    expect estimates_for_directions(rows)[0].ends_with("zeros: {share}% of traffic missing")
+  })
+}

@@ -46,6 +46,30 @@ fn DayLog.new(date: Date) -> DayLog {
 // The vehicles in the hours that have a count.
 pub fn DayLog.total(self) -> Int { @slots.sum(slot => Int(slot else 0)) }
 
+// An hour that the clock shows twice has to read zero both times, and one that it skips never does.
+pub spec fn reads_zero(log: DayLog, hour: Int) -> Bool {
+  shown = clock.clock_hours(log.date)
+  shown.has(hour) and not any slot, at in shown { at == hour and log.slots[slot] != 0 }
+}
+
+pub fn DayLog.zero_hours(self) -> [Bool; 24] {
+  claim every hour in 0..24 { result[hour] == reads_zero(self, hour) }
+
+  var is_zero = [false; 24]
+  hours = clock.clock_hours(@date)
+  for done, hour in hours {
+    invariant every at in 0..24 { is_zero[at] == hours[..done].has(at) }
+
+    is_zero[hour] = true
+  }
+
+  for slot, hour in hours {
+    if @slots[slot] != 0 { is_zero[hour] = false }
+  }
+
+  is_zero
+}
+
 fn DayLog.record(edit self, position: clock.Position, count: Count) {
   // A count is never overwritten, and none goes missing unnoticed.
   claim every at, kept in old @slots { kept is none or @slots[at] == kept }

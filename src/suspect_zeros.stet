@@ -10,37 +10,39 @@ import ./shape { Difference }
 const least_share: Difference = 3
 const least_daily_vehicles = 10
 
-// An hour that the clock shows twice has to read zero both times, and one that it skips never does.
-fn zero_hours(day: Day) -> [Bool; 24] {
-  claim every hour in 0..24 {
-    shown = clock.clock_hours(day.date)
-    counted = any slot, at in shown { at == hour and day.counts[slot] != 0 }
-    result[hour] == (shown.has(hour) and not counted)
-  }
-
-  var is_zero = [false; 24]
+// What was counted in each hour of the clock, on the scale of the group's `levels`. The hours in
+// which no direction read zero set that scale. Autumn's two 01:00s count as one, by their mean.
+fn counted_levels(day: Day, levels: [F64; 24]) -> [F64; 24] {
   hours = clock.clock_hours(day.date)
-  for done, hour in hours {
-    invariant every at in 0..24 { is_zero[at] == hours[..done].has(at) }
-
-    is_zero[hour] = true
-  }
-
+  var clear_level = 0.0, clear_vehicles = 0
   for slot, hour in hours {
-    if day.counts[slot] != 0 { is_zero[hour] = false }
+    if not day.has_zero[hour] {
+      clear_level += levels[hour]
+      clear_vehicles += day.counts[slot]
+    }
   }
 
-  is_zero
+  var counted = [0.0; 24]
+  if clear_vehicles == 0 { return counted }
+  for slot, hour in hours {
+    times_shown = hours.count(other => other == hour)
+    counted[hour] += F64(day.counts[slot]) / F64(times_shown) * clear_level / F64(clear_vehicles)
+  }
+
+  counted
 }
 
-// The part of the group's traffic on such days that falls in the hours that read zero.
+// The part of the group's traffic on such days that falls in the hours that read zero. If only
+// some directions did, what the others counted isn't missing. A group can't say how a road's
+// traffic is split, so this assumes nothing about that.
 pub fn missing_share(days: [Day], group: Pattern) -> Difference {
   var missing = 0.0, all = 0.0
   for day in days {
-    is_zero = zero_hours(day)
-    for hour, level in group.hours_on(day.date) {
+    levels = group.hours_on(day.date)
+    counted = counted_levels(day, levels)
+    for hour, level in levels {
       all += level
-      if is_zero[hour] { missing += level }
+      if day.has_zero[hour] { missing += max(level - counted[hour], 0.0) }
     }
   }
 

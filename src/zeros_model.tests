@@ -7,9 +7,10 @@ import ./clock
 import ./counters
 import ./days { Day }
 import ./groups
+import ./readings { Readings }
 import ./reports
 import ./roads { Road, commuter }
-import ./samples { date, first_weeks, site_with }
+import ./samples { date, direction_header, first_weeks, rows_with, site_with }
 
 // Three to ten days, which start in the week from `monday`.
 fn made_up_dates(edit rng: random.Rng, monday: Str) -> List<Date> {
@@ -98,5 +99,37 @@ test "zeros never leave a figure that's low by both 3% and twelve vehicles a day
     truth = road.counted("c", site.days.map(day => day.date)).days.sum(day => day.total())
     lost = truth - site.days.sum(day => day.total())
     expect 100 * lost < 3 * truth or lost < 12 * site.days.size
+  }
+}
+
+// The same, where the road's traffic is split unevenly and only one direction has the fault. The
+// share is rounded, so it may cost a figure from 2.95%, and from just under ten vehicles a day.
+test "one direction's zeros cost a figure just when they hide too much of the road" (seed: u64) {
+  var rng = random.new(seed)
+  all = groups.form_groups([counters.measure(commuter.counted("p", first_weeks()), 2026)], 12)
+  for _ in 0..30 {
+    (road, fault) = (Road { ..commuter, size: 1 + rng.below(8) }, made_up_fault(edit rng))
+    (counted, tenths) =
+      (made_up_dates(edit rng, "2026-05-04"), [5 + rng.below(5), 5 + rng.below(3)])
+    north = rows_with("c,N", counted, (day, hour) => {
+      if fault.has(hour) { 0 } else { road.count(day, hour) * tenths[hour / 12] / 10 }
+    })
+
+    south = rows_with("c,S", counted, (day, hour) => {
+      road.count(day, hour) - road.count(day, hour) * tenths[hour / 12] / 10
+    })
+
+    var readings = Readings.new()
+    readings.add_csv(direction_header + north + south)
+    site = days.screen(readings)[0]
+    row = reports.estimate_sheet([site], 2026, all, 2026, 12, :month_and_weekday).rows[0]
+    if row[4] != all[0].name { continue }
+    truth = road.counted("c", site.days.map(day => day.date)).days.sum(day => day.total())
+    lost = truth - site.days.sum(day => day.total())
+    if row[6] == "" {
+      expect 10_000 * lost >= 295 * truth and lost >= 9 * site.days.size
+    } else {
+      expect 100 * lost < 3 * truth or lost < 12 * site.days.size
+    }
   }
 }

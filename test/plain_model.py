@@ -26,15 +26,27 @@ def run(*arguments):
     return list(csv.DictReader(output.splitlines()))
 
 
+class Hours(list):
+    """A day's vehicles in each hour of the clock, which are the sums of its directions' rows."""
+
+    def __init__(self, directions):
+        super().__init__(sum(sum(rows[hour]) for rows in directions) for hour in HOURS)
+        self.shown = [len(directions[0][hour]) for hour in HOURS]
+        self.zeros = [hour for hour in HOURS if any(set(rows[hour]) == {0} for rows in directions)]
+
+
 def usable_days(path):
-    """For each site, each usable date's vehicles in each hour of the clock."""
+    """For each site, each usable date's Hours."""
     usable = {(row["site"], row["date"]) for row in run("days", path) if row["status"] == "usable"}
     sites = {}
     for row in csv.DictReader(open(path)):
         days, (day, time) = sites.setdefault(row["site"], {}), row["start"].split()
         if (row["site"], day) in usable:
-            days.setdefault(date.fromisoformat(day), [0] * 24)[int(time[:2])] += int(row["count"])
-    return dict(sorted(sites.items()))
+            directions = days.setdefault(date.fromisoformat(day), {})
+            rows = directions.setdefault(row.get("direction"), defaultdict(list))
+            rows[int(time[:2])].append(int(row["count"]))
+    return {site: {day: Hours(list(directions.values())) for day, directions in days.items()}
+            for site, days in sorted(sites.items())}
 
 
 def kind(day):
@@ -116,9 +128,13 @@ def expand(days, patterns, tolerance):
 
 def zeros_note(days, pattern):
     """The note for a count whose zeros hide too much of its group's traffic, or else None."""
-    skipped = (date(2026, 3, 29), 1), (date(2027, 3, 28), 1)
-    missing = sum(pattern.levels[kind(day)][hour] for day in days for hour in HOURS
-                  if days[day][hour] == 0 and (day, hour) not in skipped)
+    missing = 0
+    for day, hours in days.items():
+        levels, clear = pattern.levels[kind(day)], set(HOURS) - set(hours.zeros)
+        vehicles = sum(hours[hour] for hour in clear)
+        scale = vehicles and sum(levels[hour] * hours.shown[hour] for hour in clear) / vehicles
+        missing += sum(max(levels[hour] - scale * hours[hour] / hours.shown[hour], 0)
+                       for hour in hours.zeros)
     tenths = round(1000 * missing / sum(sum(pattern.levels[kind(day)]) for day in days))
     if tenths >= 30 and tenths * sum(map(sum, days.values())) >= 1000 * 10 * len(days):
         return f"suspect zeros: {tenths / 10}% of traffic missing"
@@ -191,6 +207,9 @@ def compare(counters, roads, tolerance):
     trials = {frozenset(WEEKDAYS): compare_errors(groups, tolerance, options)}
     estimates = run("estimate", *options, "short.csv")
     for row, (name, days) in zip(estimates, roads.items(), strict=True):
+        if len(days) < 3:
+            expect(row, ["site", "days", "group", "aadt"], [name, len(days)])
+            continue
         group, apart, aadt = expand(days, patterns, tolerance)
         cells = [name, len(days), "unmatched" if group is None else names[group], f"{apart}%"]
         if group is not None and (note := zeros_note(days, patterns[group])):
@@ -258,6 +277,21 @@ def write_two_years(source, target, is_kept):
                     out.write(f"{row['site']},{day} {time},{vehicles}\n")
 
 
+def split_into_directions(path, stops):
+    """Gives each site one to three directions. If `stops`, some lose one of them every evening."""
+    rows = list(csv.DictReader(open(path)))
+    with open(path, "w") as out:
+        out.write("site,direction,start,count\n")
+        for row in rows:
+            number, hour, left = int(row["site"][1:]), int(row["start"][11:13]), int(row["count"])
+            for lane in range(number % 3, -1, -1):
+                count = round(left * random.uniform(0.3, 0.6)) if lane else left
+                left -= count
+                if stops and lane == 1 and number % 5 < 3 and hour >= 19:
+                    count = 0
+                out.write(f"{row['site']},lane {lane},{row['start']},{count}\n")
+
+
 maker = Path(__file__).resolve().parent.parent / "examples" / "make_counts.py"
 subprocess.run([sys.executable, maker, "40", "5"], check=True)
 counters = [Counter(name, days) for name, days in usable_days("permanent.csv").items()]
@@ -283,3 +317,11 @@ counters = [Counter(name, days) for name, days in usable_days("gappy_permanent.c
 roads = usable_days("both_short.csv")
 for tolerance in 3, 4.5, 12, 70:
     compare_same_days(counters, roads, tolerance)
+
+for path in "permanent.csv", "short.csv", "gappy_permanent.csv", "both_short.csv":
+    split_into_directions(path, stops="short" in path)
+print("with directions:")
+counters = [Counter(name, days) for name, days in usable_days("permanent.csv").items()]
+compare(counters, usable_days("short.csv"), 12)
+counters = [Counter(name, days) for name, days in usable_days("gappy_permanent.csv").items()]
+compare_same_days(counters, usable_days("both_short.csv"), 12)

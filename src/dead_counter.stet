@@ -239,15 +239,29 @@ pub fn dead_dates(logs: SiteLog, given: Set<Date> = Set()) -> Set<Date> {
 pub fn dead_in_any(directions: Directions, road: SiteLog) -> Set<Date> {
   proved require directions.size != 1 or identical(road, directions.value_at(0))
   claim result.has_all(dead_dates(road))
-  claim every _, logs in directions { result.has_all(dead_dates(logs)) }
+  claim every _, logs in directions {
+    if dead_dates(logs) returns own { result.has_all(own) }
+  }
+
   claim every date, log in road { result.has(date) or not was_dead(road, result, log) }
   claim every date in result {
-    has_cause(road, result, date) or any _, logs in directions { dead_dates(logs).has(date) }
+    has_cause(road, result, date) or any _, logs in directions { has_cause(logs, result, date) }
   }
 
   var dead = dead_dates(road)
   if directions.size == 1 { return dead }
-  for _, logs in directions { dead.add_all(dead_dates(logs)) }
+  for _, logs in directions {
+    invariant dead.has_all(dead_dates(road))
+    invariant every name, other in directions {
+      if dead_dates(other) returns own { _rest.has(name) or dead.has_all(own) }
+    }
+
+    invariant every date in dead {
+      has_cause(road, dead, date) or any _, other in directions { has_cause(other, dead, date) }
+    }
+
+    dead.add_all(dead_dates(logs))
+  }
 
   // A dead direction has lowered the sum on its days, which mustn't pass for what's usual.
   dead_dates(road, dead)

@@ -84,14 +84,37 @@ fn DayLog.record(edit self, position: clock.Position, count: Count) {
   if slot is some(at) and @slots[at] is none { @slots[at] = count } else { @has_extra_hour = true }
 }
 
-// The road's count for an hour, which it has only if every direction does.
+spec fn count_at(logs: SiteLog, date: Date, slot: Int) -> Count? {
+  if logs.get(date) is some(log) and 0 <= slot < log.slots.size { log.slots[slot] } else { none }
+}
+
+// The road has a count for an hour only if every direction does, and then it's their sum.
+spec fn is_sum_at(sum: Count?, directions: Directions, date: Date, slot: Int) -> Bool {
+  if sum is some(vehicles) {
+    (every _, logs in directions { count_at(logs, date, slot) is not none })
+      and vehicles == directions.values().sum(logs => Int(count_at(logs, date, slot) else 0))
+  } else {
+    any _, logs in directions { count_at(logs, date, slot) is none }
+  }
+}
+
+spec fn is_sum(day: DayLog, directions: Directions) -> Bool {
+  (every slot, sum in day.slots { is_sum_at(sum, directions, day.date, slot) })
+    and day.has_extra_hour
+      == any _, logs in directions { logs.get(day.date) is some(log) and log.has_extra_hour }
+}
+
 fn sum_at(directions: Directions, date: Date, slot: Int) -> Count? {
+  claim is_sum_at(result, directions, date, slot)
+
   var sum: Count = 0
   for _, logs in directions { sum += try (try logs.get(date)).slots[slot] }
   sum
 }
 
 fn sum_on(directions: Directions, date: Date) -> DayLog {
+  claim result.date == date and is_sum(result, directions)
+
   DayLog {
     date,
     slots: List.filled_by(clock.hours_in(date), slot => sum_at(directions, date, slot)),
@@ -101,6 +124,14 @@ fn sum_on(directions: Directions, date: Date) -> DayLog {
 
 // The whole road, on each date that any of its directions has.
 pub fn add_up(directions: Directions) -> SiteLog {
+  proved require is_filed_by_date(directions)
+  claim every date, day in result { day.date == date and is_sum(day, directions) }
+  claim every date: Date {
+    result.has(date) == any _, logs in directions { logs.has(date) }
+  }
+
+  claim directions.size != 1 or identical(result, directions.value_at(0))
+
   if directions.size == 1 { return directions.value_at(0) }
   var road = SiteLog()
   for _, logs in directions {

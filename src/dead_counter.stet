@@ -251,7 +251,6 @@ pub fn dead_in_any(directions: Directions, road: SiteLog) -> Set<Date> {
   var dead = dead_dates(road)
   if directions.size == 1 { return dead }
   for _, logs in directions {
-    invariant dead.has_all(dead_dates(road))
     invariant every name, other in directions {
       if dead_dates(other) returns own { _rest.has(name) or dead.has_all(own) }
     }

@@ -2,6 +2,7 @@
 """Runs the built program on a large made-up council, and compares its figures with the truth."""
 import csv
 import os
+import random
 import statistics
 import subprocess
 import sys
@@ -35,3 +36,25 @@ assert not rows
 assert len(errors) >= 990  # Of the 1,000 roads that aren't to quarries.
 assert statistics.median(errors) < 0.04 and max(errors) < 0.25
 assert 0.80 <= coverage <= 0.95
+
+# The same roads, with each vehicle going one way or the other by chance. A quiet direction has more
+# zeros, which may cost days. Nothing else may change a row, and three days still give a figure.
+random.seed(1)
+with open("directions.csv", "w") as out:
+    out.write("site,direction,start,count\n")
+    for row in csv.DictReader(open("short.csv")):
+        north = bin(random.getrandbits(int(row["count"]))).count("1")
+        for direction, count in ("N", north), ("S", int(row["count"]) - north):
+            out.write(f"{row['site']},{direction},{row['start']},{count}\n")
+
+command[3] = "directions.csv"
+split = subprocess.run(command, check=True, stdout=subprocess.PIPE, text=True).stdout
+pairs = list(zip(*(csv.DictReader(text.splitlines()) for text in (output, split)), strict=True))
+for whole, added in pairs:
+    assert added == whole or int(added["days"]) < int(whole["days"]), (whole, added)
+    assert bool(added["aadt"]) == bool(whole["aadt"] and int(added["days"]) >= 3), (whole, added)
+
+# The quarry roads, which get no figure, are nearly empty by day and so lose days far more often.
+same = sum(added == whole for whole, added in pairs if whole["aadt"])
+print(f"with two directions, {same} of {len(errors)} figures are unchanged")
+assert same >= 0.9 * len(errors)

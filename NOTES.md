@@ -2,13 +2,15 @@
 
 ## Open questions about the spec
 The ticket on directions doesn't say what happens when only one of them fails. A plain sum would
-hide that, so rules 1, 2 and 7 look at each direction too. That leaves two questions:
+hide that, so rules 1, 2 and 7 look at each direction too. That leaves three questions:
 - **May a site's directions change over time?** For now each day needs every direction that the
   site has anywhere in the files, since one that's absent looks just like one that failed. So a
   direction that's renamed or misspelled costs the site all of its days.
 - **Should a direction that's nearly empty be let off?** For now it's judged like any counter, since
   its zeros look just like a dead one's. So the unused side of a one-way street, or a bus lane that
   stands empty for hours, costs the road those days.
+- **Is the check for one direction's suspect zeros too strict for quiet lanes?** It errs toward
+  giving no figure, for rule 7's sake, so some sound counts lose theirs. README.md says how many.
 
 ## Rules that must always hold
 1. A day is used only if it has exactly one count for each of its hours: 23 when the clocks go

@@ -5,6 +5,7 @@ import time { Date }
 import ./clock
 import ./dead_counter
 import ./readings { Count, DayLog, Directions, Readings }
+import ./strays
 
 pub type Day {
   pub readonly date: Date,
@@ -91,6 +92,11 @@ spec fn is_screened(site: Site, directions: Directions) -> Bool {
 fn screen_site(name: Str, directions: Directions) -> Site {
   proved require readings.is_filed_by_date(directions)
   claim result.name == name and is_screened(result, directions)
+  claim every day in result.days {
+    every _, logs in directions {
+      not (logs.get(day.date) is some(log) and strays.has_only_strays(log, directions))
+    }
+  }
 
   var site = Site { name, days: [], left_out: [] }
   logs = readings.add_up(directions)

@@ -156,3 +156,30 @@ test "a dead direction's days don't lower what's expected of the whole road" {
 
   expect found == [4, 5, 6, 8]
 }
+
+// This goes by which counters were working, and not by the rule.
+test "a busy road keeps just the days that its counters worked, whatever strays they log" (
+  seed: u64,
+) {
+  var rng = random.new(seed), rows = ""
+  counted = dates("2026-12-07", "2027-01-17")[..2 + rng.below(41)]
+
+  // The outage is at the start or the end, and spares at least one day.
+  split = 1 + rng.below(counted.size - 1)
+  (working, outage) = if rng.chance(0.5) {
+    (counted[..split], counted[split..])
+  } else {
+    (counted[split..], counted[..split])
+  }
+
+  names: List<Text> = if rng.chance(0.5) { ["a,"] } else { ["a,N", "a,S"] }
+  (faulty, chance) = (rng.below(names.size), rng.float())
+  for at, name in names {
+    rows += rows_with(name, counted, (day, _) => {
+      if at != faulty or working.has(day) { return 42 + rng.below(200) }
+      if rng.chance(chance) { 1 + rng.below(2) } else { 0 }
+    })
+  }
+
+  expect with_directions(rows).days.map(day => day.date) == working
+}

@@ -36,16 +36,22 @@ fn expected_in(hour: Hour, by_day: Map<Date, List<Hour>>, dead: Set<Date>) -> In
   if others.is_empty() { least } else { max(least, others.sorted()[others.size / 2]) }
 }
 
-fn dead_dates(hours: [Hour], known: Set<Date>) -> Set<Date> {
+// `busiest` is the most that the site counted on one date, or none to judge just the runs of zeros.
+fn dead_dates(hours: [Hour], known: Set<Date>, busiest: Int? = none) -> Set<Date> {
   by_day = hours.group_by(hour => hour.date)
   var dead = known
+  for day, logged in by_day {
+    vehicles = vehicles_in(logged)
+    if busiest is some(most) and vehicles < 50 and 20 * vehicles < most { dead.add(day) }
+  }
+
   for run in hours.split_where(hour => hour.count != 0) {
     if run.sum(hour => expected_in(hour, by_day, known)) >= 10 {
       dead.extend(run.map(hour => hour.date))
     }
   }
 
-  if dead == known { dead } else { dead_dates(hours, dead) }
+  if dead == known { dead } else { dead_dates(hours, dead, busiest) }
 }
 
 // Up to five weeks of a road of any size, with outages and blanks. A fault often starts in the
@@ -98,7 +104,8 @@ test "a complete day is dead exactly when the plain model says so" (seed: u64) {
   }
 }
 
-// Two or three directions. Each has faults of its own, and shares most of the first one's.
+// Two or three directions. Each has faults of its own, and shares most of the first one's. Some
+// then log only strays for a few days.
 fn made_up_directions(edit rng: random.Rng) -> List<List<Hour>> {
   first = made_up_hours(edit rng)
   counted = Set.of(first.map(hour => hour.date)).keys()
@@ -112,20 +119,29 @@ fn made_up_directions(edit rng: random.Rng) -> List<List<Hour>> {
     directions.push(hours)
   }
 
+  for edit hours in directions {
+    if rng.chance(0.5) { continue }
+    (from, least, spread) = (rng.below(hours.size), rng.below(2), 1 + rng.below(3))
+    for edit hour in hours[from..min(from + 24 * (1 + rng.below(6)), hours.size)] {
+      hour.count = least + rng.below(spread)
+    }
+  }
+
   directions
 }
 
-test "a road with directions has exactly the days and counts that the model says" (seed: u64) {
-  var rng = random.new(seed), all = Readings.new()
-  directions = made_up_directions(edit rng)
+fn compare_with_model(directions: [List<Hour>]) {
+  var all = Readings.new()
   var road = copy directions[0], dead = Set<Date>()
   for at, edit hour in road {
     counts = directions.filter_map(hours => hours[at].count)
     hour.count = if counts.size == directions.size { counts.sum() } else { none }
   }
 
+  by_date = directions.flat_map(hours => hours).group_by(hour => hour.date)
+  busiest = by_date.map((_, hours) => vehicles_in(hours)).max()
   for lane, hours in directions {
-    dead.add_all(dead_dates(hours, Set()))
+    dead.add_all(dead_dates(hours, Set(), busiest))
     for day, logged in hours.group_by(hour => hour.date) {
       if vehicles_in(logged) == 0 { dead.add(day) }
       for slot, hour in logged {
@@ -134,11 +150,20 @@ test "a road with directions has exactly the days and counts that the model says
     }
   }
 
-  dead = dead_dates(road, dead.union(dead_dates(road, Set())))
+  if directions.size > 1 { dead = dead_dates(road, dead.union(dead_dates(road, Set()))) }
   expected = road
     .group_by(hour => hour.date)
     .filter((day, hours) => not dead.has(day) and hours.all(hour => hour.count is not none))
     .map((day, hours) => (day, hours.filter_map(hour => hour.count)))
   expect days.screen(all)[0].days.map(day => (day.date, day.counts.map(count => Int(count))))
     == expected
+}
+
+test "a road has exactly the days and counts that the model says, in one direction or more" (
+  seed: u64,
+) {
+  var rng = random.new(seed)
+  directions = made_up_directions(edit rng)
+  compare_with_model(directions)
+  compare_with_model(directions[..1])
 }

@@ -34,7 +34,9 @@ hide that, so rules 1, 2 and 7 look at each direction too. That leaves three que
 11. However many directions a site has, it's one road, or one permanent counter.
 12. No site has both whole-road rows and rows with a direction. `estimate` looks at the permanent
     file apart from the short files.
-13. Files with no `direction` column give the same answers as they did before it was read.
+13. A file with no `direction` column gives the same answers as one whose directions are all blank.
+14. No figure rests on a day when a direction, or a whole road, counted under 50 vehicles and also
+    under 5% of its site's busiest date.
 
 ## Other rules
 - The clocks are those of Europe/London, whatever the machine's zone is. Years run from 1848 to 9998.
@@ -50,8 +52,10 @@ hide that, so rules 1, 2 and 7 look at each direction too. That leaves three que
 - An hour is expected to carry the site's median for that hour, over the other working days or
   weekend days within 14 days, leaving out days with no traffic at all. Of two middle counts, it's
   the higher.
-- Once some days are found dead, the others are judged again with those left out of the median,
-  until no more are found. A day that's been found dead stays dead.
+- Once some days are found dead, by a run or by rule 14, the others are judged again with those left
+  out of the median, until no more are found. A day that's been found dead stays dead.
+- Rule 14 goes for a day with hours missing too, which is still listed as `hours missing`.
+  `estimate` finds the busiest date in the permanent file apart from the short files.
 - It's never expected to carry less than 2% of its day's total or 2 vehicles from 07:00 to 19:00,
   0.5% in the hour before that and the four after, and 0.1% at night, each rounded down.
 - Each direction is judged for dead runs as if it were a counter alone, and so is their sum. The sum

@@ -5,6 +5,7 @@
 import time { Date }
 import ./clock
 import ./readings { Count, DayLog, Directions, SiteLog }
+import ./strays
 
 // If 10 vehicles are due, the chance that none comes is about 1 in 22,000.
 const too_many_to_miss = 10
@@ -210,26 +211,47 @@ spec fn has_cause(logs: SiteLog, dead: Set<Date>, date: Date) -> Bool {
 
 // The days on which the counter was dead. Their zeros say nothing about the road, so once some are
 // found the rest are judged again without them, until no more turn up. Those that are
-// `given` are taken to be dead from the start.
-pub fn dead_dates(logs: SiteLog, given: Set<Date> = Set()) -> Set<Date> {
+// `given` are taken to be dead from the start, and those with `only_strays` are found in the first
+// round.
+pub fn dead_dates(
+  logs: SiteLog,
+  given: Set<Date> = Set(),
+  only_strays: Set<Date> = Set(),
+) -> Set<Date> {
   // A day that passes does so both with the dead days and without them.
   claim every date, log in logs {
     result.has(date) or not (was_dead(logs, given, log) or was_dead(logs, result, log))
   }
 
   claim result.has_all(given)
-  claim every date in result { given.has(date) or has_cause(logs, result, date) }
+  claim every date, _ in logs { result.has(date) or not only_strays.has(date) }
+  claim every date in result {
+    given.has(date) or only_strays.has(date) or has_cause(logs, result, date)
+  }
 
   var dead = copy given
   loop {
     invariant identical(dead, given)
       or every date, log in logs { dead.has(date) or not was_dead(logs, given, log) }
     invariant dead.has_all(given)
-    invariant every date in dead { given.has(date) or has_cause(logs, dead, date) }
+    invariant every date in dead {
+      given.has(date) or only_strays.has(date) or has_cause(logs, dead, date)
+    }
 
-    found = logs.keys().filter(date => not dead.has(date) and was_dead(logs, dead, logs[date]))
+    found = logs.keys().filter(date => {
+      not dead.has(date) and (only_strays.has(date) or was_dead(logs, dead, logs[date]))
+    })
+
     if found.is_empty() { return dead }
     dead.extend(found)
+  }
+}
+
+// Whether one of the directions has a reason of its own to be dead on this day.
+spec fn has_own_cause(directions: Directions, dead: Set<Date>, date: Date) -> Bool {
+  any _, logs in directions {
+    has_cause(logs, dead, date)
+      or (logs.get(date) is some(log) and strays.has_only_strays(log, directions))
   }
 }
 
@@ -238,28 +260,42 @@ pub fn dead_dates(logs: SiteLog, given: Set<Date> = Set()) -> Set<Date> {
 // judged too, since zeros in all of them may miss ten vehicles only between them.
 pub fn dead_in_any(directions: Directions, road: SiteLog) -> Set<Date> {
   proved require directions.size != 1 or identical(road, directions.value_at(0))
-  claim result.has_all(dead_dates(road))
+  claim directions.size == 1 or result.has_all(dead_dates(road))
   claim every _, logs in directions {
-    if dead_dates(logs) returns own { result.has_all(own) }
+    if dead_dates(logs, Set(), strays.dates(logs, strays.busiest(directions))) returns own {
+      result.has_all(own)
+    }
+  }
+
+  claim every _, logs in directions {
+    every date, log in logs {
+      result.has(date) or not strays.has_only_strays(log, directions)
+    }
   }
 
   claim every date, log in road { result.has(date) or not was_dead(road, result, log) }
   claim every date in result {
-    has_cause(road, result, date) or any _, logs in directions { has_cause(logs, result, date) }
+    has_cause(road, result, date) or has_own_cause(directions, result, date)
+  }
+
+  busiest = strays.busiest(directions)
+  if directions.size == 1 {
+    return dead_dates(road, only_strays: strays.dates(road, busiest))
   }
 
   var dead = dead_dates(road)
-  if directions.size == 1 { return dead }
   for _, logs in directions {
     invariant every name, other in directions {
-      if dead_dates(other) returns own { _rest.has(name) or dead.has_all(own) }
+      if dead_dates(other, Set(), strays.dates(other, busiest)) returns own {
+        _rest.has(name) or dead.has_all(own)
+      }
     }
 
     invariant every date in dead {
-      has_cause(road, dead, date) or any _, other in directions { has_cause(other, dead, date) }
+      has_cause(road, dead, date) or has_own_cause(directions, dead, date)
     }
 
-    dead.add_all(dead_dates(logs))
+    dead.add_all(dead_dates(logs, only_strays: strays.dates(logs, busiest)))
   }
 
   // A dead direction has lowered the sum on its days, which mustn't pass for what's usual.

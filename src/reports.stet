@@ -6,6 +6,7 @@ import ./day_factors
 import ./days { Day, Flaw, Site }
 import ./expansion { Assignment, Method }
 import ./groups { Group }
+import ./rivals
 import ./shape { Difference }
 import ./sheet { Sheet, numbers, words }
 import ./suspect_zeros
@@ -84,11 +85,23 @@ pub fn day_factor_sheet(groups: [Group]) -> Sheet {
   Sheet { columns: [words("date")] + groups.map(group => numbers(group.name)), rows }
 }
 
-// Whether a matched count's aadt, low and high are those that its shared days allow.
-spec fn shows_figures(cells: [Text], shared: [Day], group: Group, method: Method) -> Bool {
+// Whether a matched count's aadt, low and high are those that its days allow.
+spec fn shows_figures(
+  cells: [Text],
+  usable: [Day],
+  groups: [Group],
+  own: Size,
+  tolerance: Difference,
+  method: Method,
+) -> Bool {
+  group = groups[own]
+  shared = expansion.shared_days(usable, group, method)
   cells.size == 4 and {
     if shared.size < 3
-        or suspect_zeros.is_too_much(suspect_zeros.missing_share(shared, group.pattern), shared) {
+        or suspect_zeros.is_too_much(suspect_zeros.missing_share(shared, group.pattern), shared)
+        or (any other in 0..groups.size {
+          rivals.also_fits(usable, groups, own, other, tolerance)
+        }) {
       cells[..3].all(cell => cell == "")
     } else {
       expansion.scale(shared, group, method) is some(aadt) and cells[0] == aadt.to_fixed(0)
@@ -98,6 +111,7 @@ spec fn shows_figures(cells: [Text], shared: [Day], group: Group, method: Method
 
 // A matched count's aadt, low, high and note.
 fn figures(
+  usable: [Day],
   shared: [Day],
   groups: [Group],
   group: Size,
@@ -106,7 +120,8 @@ fn figures(
   edit known_trials: Map<Weekdays, List<Trial>>,
 ) -> List<Text> {
   require group < groups.size
-  claim shows_figures(result, shared, groups[group], method)
+  proved require shared == expansion.shared_days(usable, groups[group], method)
+  claim shows_figures(result, usable, groups, group, tolerance, method)
 
   if shared.size < expansion.least_days {
     return ["", "", "", "under {expansion.least_days} shared days"]
@@ -140,16 +155,16 @@ spec fn shows(
   days: [Day],
   found: Assignment,
   groups: [Group],
+  tolerance: Difference,
   method: Method,
 ) -> Bool {
   at = group_column(method)
   row.size == at + 6 and match found {
     :too_few_days => row[at] == "" and row[at + 2..at + 5].all(cell => cell == "")
     :unmatched(_) => row[at] == "unmatched" and row[at + 2..at + 5].all(cell => cell == "")
-    :matched(group, _) => group < groups.size and row[at] == groups[group].name and {
-      shared = expansion.shared_days(days, groups[group], method)
-      shows_figures(row[at + 2..], shared, groups[group], method)
-    }
+    :matched(group, _) => group < groups.size
+      and row[at] == groups[group].name
+      and shows_figures(row[at + 2..], days, groups, group, tolerance, method)
   }
 }
 
@@ -166,7 +181,7 @@ pub fn estimate_sheet(
     and result.columns[group_column(method) + 2].title == "aadt"
   claim result.rows.size == sites.size and every at, site in sites {
     found = expansion.assign(site.days_in(counted), groups.map(group => group.pattern), tolerance)
-    shows(result.rows[at], site.days_in(counted), found, groups, method)
+    shows(result.rows[at], site.days_in(counted), found, groups, tolerance, method)
       and result.rows[at][0] == site.name
   }
 
@@ -179,7 +194,7 @@ pub fn estimate_sheet(
   for done, site in sites {
     invariant rows.size == done and every at in 0..done {
       days = sites[at].days_in(counted)
-      shows(rows[at], days, expansion.assign(days, patterns, tolerance), groups, method)
+      shows(rows[at], days, expansion.assign(days, patterns, tolerance), groups, tolerance, method)
         and rows[at][0] == sites[at].name
     }
 
@@ -193,7 +208,7 @@ pub fn estimate_sheet(
         shared = expansion.shared_days(usable, groups[group], method)
         shared_cell = "{shared.size}"
         [groups[group].name, "{difference}%"]
-          + figures(shared, groups, group, tolerance, method, edit known_trials)
+          + figures(usable, shared, groups, group, tolerance, method, edit known_trials)
       }
     }
 

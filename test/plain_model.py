@@ -140,6 +140,17 @@ def zeros_note(days, pattern):
         return f"suspect zeros: {tenths / 10}% of traffic missing"
 
 
+def rival_note(days, patterns, group, names, tolerance):
+    """The note for a count that also fits a group with a very different figure, or else None."""
+    fits = {at: expand(days, {at: pattern}, tolerance) for at, pattern in patterns.items()}
+    _, closest, own = fits[group]
+    rivals = [(apart, at) for at, (found, apart, aadt) in fits.items()
+              if found is not None and round(apart - closest, 1) <= 5
+              and (aadt > 1.5 * own or own > 1.5 * aadt)]
+    if rivals:
+        return f"also fits {names[min(rivals)[1]]}"
+
+
 def run_trials(groups, weekdays, tolerance, same_days):
     """Each trial's own group, the group that it was assigned to, and truth over estimate."""
     for own, members in enumerate(groups):
@@ -212,7 +223,8 @@ def compare(counters, roads, tolerance):
             continue
         group, apart, aadt = expand(days, patterns, tolerance)
         cells = [name, len(days), "unmatched" if group is None else names[group], f"{apart}%"]
-        if group is not None and (note := zeros_note(days, patterns[group])):
+        if group is not None and (note := zeros_note(days, patterns[group])
+                                  or rival_note(days, patterns, group, names, tolerance)):
             assert row["note"] == note, (row, note)
         elif group is not None:
             weekdays = frozenset(day.weekday() for day in days)
@@ -253,7 +265,7 @@ def compare_same_days(counters, roads, tolerance):
             shared = {day: hours for day, hours in days.items() if day in factors[group]}
             cells += [len(shared), names[group], f"{apart}%"]
             note = "under 3 shared days" if len(shared) < 3 else zeros_note(shared, patterns[group])
-            if note:
+            if note := note or rival_note(days, patterns, group, names, tolerance):
                 assert row["note"] == note, (row, note)
             else:
                 weekdays = frozenset(day.weekday() for day in shared)
@@ -263,6 +275,13 @@ def compare_same_days(counters, roads, tolerance):
                 cells += [round(scale_by_days(shared, factors[group]) * by) for by in [1, *ends]]
             expect(row, titles, cells)
     print(f"at {tolerance}%, they agree by the same days too")
+
+
+def compare_both_methods(tolerance):
+    for check, permanent, short in [(compare, "permanent.csv", "short.csv"),
+                                    (compare_same_days, "gappy_permanent.csv", "both_short.csv")]:
+        counters = [Counter(name, days) for name, days in usable_days(permanent).items()]
+        check(counters, usable_days(short), tolerance)
 
 
 def write_two_years(source, target, is_kept):
@@ -275,6 +294,19 @@ def write_two_years(source, target, is_kept):
                 day = date.fromisoformat(first) + timedelta(weeks=weeks)
                 if (day.year == 2027) == (weeks == 52) and is_kept(row["site"], day):
                     out.write(f"{row['site']},{day} {time},{vehicles}\n")
+
+
+def add_roadworks(path):
+    """Cuts the traffic at three counters for three months each."""
+    works = {"P1": ("05", "07", 30), "P3": ("02", "04", 50), "P4": ("07", "09", 40)}
+    rows = list(csv.DictReader(open(path)))
+    with open(path, "w") as out:
+        out.write("site,direction,start,count\n")
+        for row in rows:
+            first, last, percent = works.get(row["site"], ("01", "12", 100))
+            if first <= row["start"][5:7] <= last:
+                row["count"] = str(round(int(row["count"]) * percent / 100))
+            out.write(",".join(row.values()) + "\n")
 
 
 def split_into_directions(path, stops):
@@ -321,7 +353,10 @@ for tolerance in 3, 4.5, 12, 70:
 for path in "permanent.csv", "short.csv", "gappy_permanent.csv", "both_short.csv":
     split_into_directions(path, stops="short" in path)
 print("with directions:")
-counters = [Counter(name, days) for name, days in usable_days("permanent.csv").items()]
-compare(counters, usable_days("short.csv"), 12)
-counters = [Counter(name, days) for name, days in usable_days("gappy_permanent.csv").items()]
-compare_same_days(counters, usable_days("both_short.csv"), 12)
+compare_both_methods(12)
+
+for path in "permanent.csv", "gappy_permanent.csv":
+    add_roadworks(path)
+print("with roadworks too:")
+compare_both_methods(12)
+assert any("also fits" in row["note"] for row in run("estimate", "permanent.csv", "short.csv"))

@@ -29,7 +29,8 @@ hide that, so rules 1, 2 and 7 look at each direction too. That leaves three que
    Zeros in just one direction count too.
 8. A file with a start of 24:00 never gives a table.
 9. With `--same-days`, a figure rests only on dates that both the road and a counter in its group
-   can use, and on three or more of them. It never falls back on month and weekday factors.
+   can use, and on three or more of them. It never falls back on month and weekday factors, though
+   rule 15 goes by those.
 10. `--same-days` changes no group and no match, and plays no part in any answer unless it's given.
 11. However many directions a site has, it's one road, or one permanent counter.
 12. No site has both whole-road rows and rows with a direction. `estimate` looks at the permanent
@@ -37,6 +38,8 @@ hide that, so rules 1, 2 and 7 look at each direction too. That leaves three que
 13. A file with no `direction` column gives the same answers as one whose directions are all blank.
 14. No figure rests on a day when a direction, or a whole road, counted under 50 vehicles and also
     under 5% of its site's busiest date.
+15. No road gets a figure or a range when it also fits another group: one that's within the
+    tolerance and 5.0 points of its closest, where either figure is over 1.5 times the other.
 
 ## Other rules
 - The clocks are those of Europe/London, whatever the machine's zone is. Years run from 1848 to 9998.
@@ -74,6 +77,8 @@ hide that, so rules 1, 2 and 7 look at each direction too. That leaves three que
 - Bank and school holidays are ordinary days in grouping and matching. Without `--same-days`, they
   are in the factors, the figures and the ranges too.
 - A count that's equally like two groups goes to the one that's listed first.
+- Rule 15 compares differences as they're printed, and figures unrounded. Its note names the closest
+  such group, or the first that's listed in a tie. Any other reason for no figure comes first.
 - The missing share is rounded to a tenth of a percent, with a half going up, and is used rounded.
   Days that are left out play no part in it.
 - It goes by the clock, and each day has its group's traffic for 24 hours. When the clocks go back,

@@ -26,6 +26,8 @@ pub fn difference(days: [Day], candidate: Pattern) -> Difference {
 pub type Method = month_and_weekday | same_days
 
 fn factor(group: Group, date: Date, method: Method) -> F64? {
+  claim before Pattern.factor(_, _) { method is :month_and_weekday }
+
   match method {
     :month_and_weekday => group.pattern.factor(date)
     :same_days => day_factors.on(group, date)

@@ -14,6 +14,7 @@ import ./readings { Readings }
 import ./reports
 import ./shape { Difference }
 import ./sheet { Sheet }
+import ./rivals
 
 // Estimates annual average daily traffic (AADT) from short counts.
 // Each file is CSV with the columns site, start and count, and a row for each hour.
@@ -128,9 +129,11 @@ fn run(command: Command) -> Sheet {
   claim before groups.form_groups(_, used) { chosen_tolerance(command) == used }
   claim before expansion.assign(_, _, used) { chosen_tolerance(command) == used }
 
-  // No figure and no trial falls back on the kind of factor that wasn't asked for.
+  // No figure and no trial falls back on the kind of factor that wasn't asked for. Looking for a
+  // rival group uses month and weekday factors, but all that comes of it is a group's position.
   claim before day_factors.on(_, _) { wants_same_days(command) }
-  claim before pattern.Pattern.factor(_, _) { not wants_same_days(command) }
+  claim before expansion.factor(_, _, method) { (method is :same_days) == wants_same_days(command) }
+  claim never uses pattern.Pattern.factor except [expansion.factor, rivals.find]
 
   match command {
     :estimate(permanent, short, options) => {

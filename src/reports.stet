@@ -131,6 +131,10 @@ fn figures(
     return ["", "", "", "suspect zeros: {share}% of traffic missing"]
   }
 
+  if rivals.find(usable, groups, group, tolerance) is some(rival) {
+    return ["", "", "", "also fits {groups[rival].name}"]
+  }
+
   aadt = expansion.scale(shared, groups[group], method) else panic("a shared day has a factor")
   weekdays = trials.weekdays_of(shared)
   tried =

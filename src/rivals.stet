@@ -7,9 +7,11 @@ import ./expansion
 import ./groups { Group }
 import ./shape { Difference }
 
+const margin: Difference = 5
+
 // This ignores `--same-days`, since another group's counters needn't have the count's days.
 fn figure(days: [Day], group: Group) -> F64 {
-  expansion.scale(days, group, :month_and_weekday) else panic("every date has such factors")
+  F64(days.sum(day => day.total())) / days.sum(day => group.pattern.factor(day.date))
 }
 
 // Whether one group's figure is over 1.5 times the other's.
@@ -33,4 +35,36 @@ pub spec fn also_fits(
     and difference <= tolerance
     and difference.units - expansion.difference(days, all[own].pattern).units <= 50
     and disagree(days, all[own], all[other])
+}
+
+// The closest group that the count also fits, or the first of them in a tie.
+pub fn find(days: [Day], all: [Group], own: Size, tolerance: Difference) -> Size? {
+  require own < all.size
+
+  claim (result is not none)
+    == any other in 0..all.size { also_fits(days, all, own, other, tolerance) }
+  claim if result is some(rival) {
+    rival < all.size
+      and also_fits(days, all, own, rival, tolerance)
+      and every other in 0..all.size {
+        if also_fits(days, all, own, other, tolerance) {
+          (expansion.difference(days, all[rival].pattern), rival)
+            <= (expansion.difference(days, all[other].pattern), other)
+        }
+      }
+  }
+
+  differences = all.map(group => expansion.difference(days, group.pattern))
+  furthest = min(differences[own] + margin, tolerance)
+  var rival: Size? = none
+  for other, difference in differences {
+    if other == own or difference > furthest or not disagree(days, all[own], all[other]) {
+      continue
+    }
+
+    if rival is some(closest) and differences[closest] <= difference { continue }
+    rival = other
+  }
+
+  rival
 }

@@ -5,6 +5,7 @@ The data is noisy and has faults, so that no two ways of averaging agree by luck
 usable days from the `days` command, since src/dead_model.tests has the model for those.
 """
 import csv
+import functools
 import itertools
 import os
 import random
@@ -90,6 +91,7 @@ class Counter:
         self.levels = {day: sum(hours) / self.aadt for day, hours in all_days.items()}
 
 
+@functools.cache
 def day_factors(members):
     dates = {day for each in members for day in each.levels}
     return {day: statistics.median(each.levels[day] for each in members if day in each.levels)
@@ -100,6 +102,7 @@ def scale_by_days(days, factors):
     return sum(map(sum, days.values())) / sum(factors[day] for day in days)
 
 
+@functools.cache
 def mean_pattern(members):
     return Pattern({k: mean_hours([each.pattern.levels[k] for each in members]) for k in KINDS})
 
@@ -112,7 +115,7 @@ def form_groups(counters, tolerance):
         both = [each for each in counters if each in group_of[a] + group_of[b]]
         if all(apart[pair] <= tolerance for pair in itertools.combinations(both, 2)):
             group_of.update({each: both for each in both})
-    return [group_of[each] for each in counters if group_of[each][0] is each]
+    return [tuple(group_of[each]) for each in counters if group_of[each][0] is each]
 
 
 def expand(days, patterns, tolerance):
@@ -155,7 +158,7 @@ def run_trials(groups, weekdays, tolerance, same_days):
     """Each trial's own group, the group that it was assigned to, and truth over estimate."""
     for own, members in enumerate(groups):
         for counter in members:
-            rest = [[each for each in group if each is not counter] for group in groups]
+            rest = [tuple(each for each in group if each is not counter) for group in groups]
             patterns = {at: mean_pattern(others) for at, others in enumerate(rest) if others}
             factors = [day_factors(others) for others in rest if same_days]
             weeks = defaultdict(dict)

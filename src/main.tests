@@ -953,3 +953,30 @@ test "a road gets no figure if it also fits a group that gives a very different 
     ]
   })
 }
+
+test "an extra row spoils its day even if it's blank, but not in the hour that's skipped"
+    with scenarios {
+  with_tool(() => {
+    (june, spring, autumn) =
+      (three_days(), dates("2026-03-29", "2026-03-29"), dates("2026-10-25", "2026-10-25"))
+    rows = commuter_rows("Lanes", june[..2], 3000)
+      + commuter_rows("Lanes", june[..1], 3000)
+      + rows_with("Lanes", june[1..2], (_, _) => 0).replace(",0\n", ",\n")
+      + "Blank first,2026-06-01 08:00,\n"
+      + commuter_rows("Blank first", june[..1], 1000)
+      + commuter_rows("Back", autumn, 1000)
+      + "Back,2026-10-25 01:00,\n"
+      + commuter_rows("Forward", spring, 1000)
+      + "Forward,2026-03-29 01:00,\n"
+      + commuter_rows("One blank", june[..1], 1000).replace("08:00,90", "08:00,")
+    write_file("twice.csv", header + rows)
+    expect rows_from("days twice.csv") == [
+      "Back,2026-10-25,,,more hours than the day has",
+      "Blank first,2026-06-01,,,more hours than the day has",
+      "Forward,2026-03-29,23,995,usable",
+      "Lanes,2026-06-01,,,more hours than the day has",
+      "Lanes,2026-06-02,,,more hours than the day has",
+      "One blank,2026-06-01,,,hours missing",
+    ]
+  })
+}

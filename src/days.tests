@@ -183,3 +183,34 @@ test "a busy road keeps just the days that its counters worked, whatever strays 
 
   expect with_directions(rows).days.map(day => day.date) == working
 }
+
+// This just counts the rows for each hour of the clock.
+test "a day's status follows from its rows, whichever are blank and in any order" (seed: u64) {
+  var rng = random.new(seed)
+  for _ in 0..60 {
+    (day, ones) = [("2026-05-04", 1), ("2026-03-29", 0), ("2026-10-25", 2)][rng.below(3)]
+    var rows = List<Text>(), has_extra = false, has_gap = false
+    for hour in 0..24 {
+      wanted = if hour == 1 { ones } else { 1 }
+      is_odd = rng.chance(if hour == 1 { 0.6 } else { 0.02 })
+      (counted, blank) = if is_odd { (rng.below(3), rng.below(3)) } else { (wanted, 0) }
+      start = "a,{day} {hour.zero_pad(2)}:00,"
+      rows += List.filled(counted, start + "10") + List.filled(blank, start)
+      if counted + (if wanted == 0 { 0 } else { blank }) > wanted { has_extra = true }
+      if counted < wanted { has_gap = true }
+    }
+
+    rng.shuffle(edit rows)
+    var all = Readings.new()
+    all.add_csv(header + rows.join("\n"))
+    expected: List<Flaw> = if has_extra {
+      [:extra_hour]
+    } else if has_gap {
+      [:missing_hours]
+    } else {
+      []
+    }
+
+    expect screen(all)[0].flaws() == expected
+  }
+}

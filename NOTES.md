@@ -15,6 +15,7 @@ hide that, so rules 1, 2 and 7 look at each direction too. That leaves three que
 ## Rules that must always hold
 1. A day is used only if it has exactly one count for each of its hours: 23 when the clocks go
    forward, 25 when they go back, and otherwise 24. That goes for each of the site's directions.
+   An extra row spoils the day even if it's blank, unless it's a blank for the hour that's skipped.
 2. A dead counter's zeros never count as an empty road, in a figure or in judging another day.
    Zeros are told from an empty road by rule 7 and by the runs below, and README.md has the limits.
    Traffic in one direction doesn't excuse a dead counter in another.

@@ -13,8 +13,10 @@ const most_in_a_row = 1_000_000
 pub type DayLog {
   pub readonly date: Date,
   pub readonly slots: List<Count?>,
-  // An hour was given twice, or the clocks never showed it.
+  // An hour was given twice, or has a count though the clocks never showed it.
   pub readonly has_extra_hour: Bool = false,
+  // The slots that had a row with no count.
+  blanks: Set<Int> = Set(),
 }
   claim @slots.size == clock.hours_in(@date)
 
@@ -70,18 +72,37 @@ pub fn DayLog.zero_hours(self) -> [Bool; 24] {
   is_zero
 }
 
-fn DayLog.record(edit self, position: clock.Position, count: Count) {
-  // A count is never overwritten, and none goes missing unnoticed.
-  claim every at, kept in old @slots { kept is none or @slots[at] == kept }
-  claim @has_extra_hour or (not old @has_extra_hour and @slots != old @slots)
+fn DayLog.has_row(self, slot: Int) -> Bool { @slots[slot] is not none or @blanks.has(slot) }
 
-  slot: Int? = match position {
+// Where the next row for this time goes. When the clocks go back, the first 01:00 is the earlier.
+fn DayLog.slot_for(self, position: clock.Position) -> Int? {
+  match position {
     :slot(only) => only
-    :repeated(first) => if @slots[first] is none { first } else { first + 1 }
+    :repeated(first) => if @has_row(first) { first + 1 } else { first }
     :skipped => none
   }
+}
 
-  if slot is some(at) and @slots[at] is none { @slots[at] = count } else { @has_extra_hour = true }
+fn DayLog.record(edit self, position: clock.Position, count: Count?) {
+  // A count is never overwritten, and no row goes unnoticed, but for a blank in the skipped hour.
+  claim every at, kept in old @slots { kept is none or @slots[at] == kept }
+  claim if (old self).slot_for(position) is some(at) {
+    @has_row(at) and @has_extra_hour == (old @has_extra_hour or (old self).has_row(at))
+  } else {
+    @has_extra_hour == (old @has_extra_hour or count is not none)
+  }
+
+  claim every at in 0..@slots.size {
+    (old self).slot_for(position) == at or @has_row(at) == (old self).has_row(at)
+  }
+
+  at = @slot_for(position) else {
+    if count is not none { @has_extra_hour = true }
+    return
+  }
+
+  if @has_row(at) { @has_extra_hour = true }
+  if count is none { @blanks.add(at) } else if @slots[at] is none { @slots[at] = count }
 }
 
 spec fn count_at(logs: SiteLog, date: Date, slot: Int) -> Count? {
@@ -158,7 +179,7 @@ pub fn Readings.add(edit self, site: Str, direction: Str, stamp: clock.Stamp, co
 
   edit days = directions.get_or_insert_by(direction, () => Map())
   edit day = days.get_or_insert_by(stamp.date, () => DayLog.new(stamp.date))
-  if count is some(vehicles) { day.record(stamp.position, vehicles) }
+  day.record(stamp.position, count)
 }
 
 table Problem     | message: Str {

@@ -980,3 +980,47 @@ test "an extra row spoils its day even if it's blank, but not in the hour that's
     ]
   })
 }
+
+// Each of these directions has 1,000 vehicles a day.
+fn rows_for_each(site: Str, directions: [Str], counted: [time.Date]) -> Text {
+  directions.map(name => commuter_rows("{site},{name}", counted, 1000)).join("")
+}
+
+test "a day needs its own year's directions, and no fewer than an earlier year's" with scenarios {
+  with_tool(() => {
+    (eve, new_year) = (dates("2026-12-31", "2026-12-31"), dates("2027-01-01", "2027-01-01"))
+    rows = rows_for_each("Renamed", ["N", "S"], eve)
+      + rows_for_each("Renamed", ["North", "South"], new_year)
+      + rows_for_each("Added", ["N", "S"], eve + new_year)
+      + rows_for_each("Added", ["bus"], new_year)
+      + rows_for_each("Stops", ["N"], eve + new_year)
+      + rows_for_each("Stops", ["S"], eve)
+      + rows_for_each("Fewer", ["N", "S"], eve)
+      + rows_for_each("Fewer", ["North"], new_year)
+      + rows_for_each("One year", ["N", "S"], three_days()[..1])
+      + rows_for_each("One year", ["North", "South"], three_days()[1..2])
+    write_file("years.csv", direction_header + rows)
+    expect rows_from("days years.csv") == [
+      "Added,2026-12-31,24,2000,usable",
+      "Added,2027-01-01,24,3000,usable",
+      "Fewer,2026-12-31,24,2000,usable",
+      "Fewer,2027-01-01,,,hours missing",
+      "One year,2026-06-01,,,hours missing",
+      "One year,2026-06-02,,,hours missing",
+      "Renamed,2026-12-31,24,2000,usable",
+      "Renamed,2027-01-01,24,2000,usable",
+      "Stops,2026-12-31,24,2000,usable",
+      "Stops,2027-01-01,,,hours missing",
+    ]
+  })
+}
+
+test "a permanent counter keeps its year when its directions change in the next" with scenarios {
+  with_tool(() => {
+    later: List<Str> = each(["North", "South"], ["N", "S", "bus"], ["N"])
+    rows = rows_for_each("P", ["N", "S"], first_weeks())
+      + rows_for_each("P", later, dates("2027-01-01", "2027-01-03"))
+    write_file("permanent.csv", direction_header + rows)
+    expect rows_from("groups permanent.csv") == ["commuter,P,2026,84,2000"]
+  })
+}

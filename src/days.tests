@@ -214,3 +214,32 @@ test "a day's status follows from its rows, whichever are blank and in any order
     expect screen(all)[0].flaws() == expected
   }
 }
+
+test "a day is the sum of its own year's directions, unless the year has lost one" (seed: u64) {
+  var rng = random.new(seed)
+  for _ in 0..10 {
+    var rows = List<Text>(), expected = List<(Date, Int)>(), most = 0
+    for year in [2024, 2025, 2026, 2027, 2030] {
+      // Each direction has its own hourly count, and has rows on some of the year's two days.
+      logged = [date("{year}-01-01"), date("{year}-12-31")].map(day => {
+        (day, [10, 20, 40].filter(_ => rng.chance(0.6)))
+      })
+
+      in_year = Set.of(logged.flat_map(((_, lanes)) => lanes))
+      for (day, lanes) in logged {
+        rows += lanes.map(lane => rows_with("a,{lane}", [day], (_, _) => lane))
+        if not lanes.is_empty() and lanes.size == in_year.size and in_year.size >= most {
+          expected.push((day, 24 * lanes.sum()))
+        }
+      }
+
+      most = max(most, in_year.size)
+    }
+
+    if rows.is_empty() { continue }
+    rng.shuffle(edit rows)
+    site = with_directions(rows.join(""))
+    expect site.days.map(day => (day.date, day.total())) == expected
+    expect site.flaws().all(flaw => flaw == :missing_hours)
+  }
+}

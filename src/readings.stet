@@ -109,13 +109,33 @@ spec fn count_at(logs: SiteLog, date: Date, slot: Int) -> Count? {
   if logs.get(date) is some(log) and 0 <= slot < log.slots.size { log.slots[slot] } else { none }
 }
 
-// The road has a count for an hour only if every direction does, and then it's their sum.
+spec fn has_year(logs: SiteLog, year: Int) -> Bool {
+  any date, _ in logs { date.year == year }
+}
+
+spec fn directions_in(directions: Directions, year: Int) -> Int {
+  directions.values().count(logs => has_year(logs, year))
+}
+
+// Whether each of its year's directions has this date, and no earlier year had more of them.
+spec fn has_every_direction(directions: Directions, date: Date) -> Bool {
+  (every _, logs in directions { logs.has(date) or not has_year(logs, date.year) })
+    and every earlier: Int {
+      earlier >= date.year
+        or directions_in(directions, earlier) <= directions_in(directions, date.year)
+    }
+}
+
+// The road has a count for an hour only if every direction of that year does, and then it's their
+// sum.
 spec fn is_sum_at(sum: Count?, directions: Directions, date: Date, slot: Int) -> Bool {
+  is_counted = has_every_direction(directions, date)
+    and every _, logs in directions { not logs.has(date) or count_at(logs, date, slot) is not none }
   if sum is some(vehicles) {
-    (every _, logs in directions { count_at(logs, date, slot) is not none })
+    is_counted
       and vehicles == directions.values().sum(logs => Int(count_at(logs, date, slot) else 0))
   } else {
-    any _, logs in directions { count_at(logs, date, slot) is none }
+    not is_counted
   }
 }
 

@@ -1,20 +1,12 @@
 # Notes
 
 ## Open questions about the spec
-The ticket on directions doesn't say what happens when only one of them fails. A plain sum would
-hide that, so rules 1, 2 and 7 look at each direction too. That leaves three questions:
-- **May a site's directions change over time?** For now each day needs every direction that the
-  site has anywhere in the files, since one that's absent looks just like one that failed. So a
-  direction that's renamed or misspelled costs the site all of its days.
-- **Should a direction that's nearly empty be let off?** For now it's judged like any counter, since
-  its zeros look just like a dead one's. So the unused side of a one-way street, or a bus lane that
-  stands empty for hours, costs the road those days.
-- **Is the check for one direction's suspect zeros too strict for quiet lanes?** It errs toward
-  giving no figure, for rule 7's sake, so some sound counts lose theirs. README.md says how many.
+None.
 
 ## Rules that must always hold
 1. A day is used only if it has exactly one count for each of its hours: 23 when the clocks go
-   forward, 25 when they go back, and otherwise 24. That goes for each of the site's directions.
+   forward, 25 when they go back, and otherwise 24. That goes for each direction that the site has
+   in that calendar year, and a year with fewer of them than some earlier one has no usable day.
    An extra row spoils the day even if it's blank, unless it's a blank for the hour that's skipped.
 2. A dead counter's zeros never count as an empty road, in a figure or in judging another day.
    Zeros are told from an empty road by rule 7 and by the runs below, and README.md has the limits.
@@ -48,8 +40,8 @@ hide that, so rules 1, 2 and 7 look at each direction too. That leaves three que
   names are two counters.
 - A file with two columns called site, start, count or direction is refused. Other headings may
   repeat.
-- A row with a blank count still gives its site that direction, or mixes it with the whole road. One
-  with no site, start or count is skipped, even if it has a direction.
+- A row with a blank count still gives its site that direction for that year, or mixes it with the
+  whole road. One with no site, start or count is skipped, even if it has a direction.
 - The limit of 1,000,000 vehicles is on a row, and not on the sum of the directions.
 - A run of zeros is dead if 10 or more vehicles were expected in it. It spoils every day it touches.
   A missing hour ends a run. A road that really was closed looks the same, and loses those days too.
@@ -62,6 +54,7 @@ hide that, so rules 1, 2 and 7 look at each direction too. That leaves three que
   `estimate` finds the busiest date in the permanent file apart from the short files.
 - It's never expected to carry less than 2% of its day's total or 2 vehicles from 07:00 to 19:00,
   0.5% in the hour before that and the four after, and 0.1% at night, each rounded down.
+- A direction that's nearly empty is judged like any other, since its zeros look like a dead one's.
 - Each direction is judged for dead runs as if it were a counter alone, and so is their sum. The sum
   is then judged again, with all of those dead days left out of its median.
 - A permanent counter needs a usable day for every weekday of every month. A missing day is taken

@@ -145,20 +145,49 @@ spec fn is_sum(day: DayLog, directions: Directions) -> Bool {
       == any _, logs in directions { logs.get(day.date) is some(log) and log.has_extra_hour }
 }
 
+// How many directions have a row in each calendar year.
+fn count_by_year(directions: Directions) -> Map<Int, Int> {
+  claim every year: Int { (result.get(year) else 0) == directions_in(directions, year) }
+
+  var by_year = Map<Int, Int>()
+  for _, logs in directions {
+    for year in Set.of(logs.keys().map(date => Int(date.year))) { by_year.increment(year) }
+  }
+
+  by_year
+}
+
+// A date has all of its year's directions just when it has as many. Names may change with the year,
+// but a direction that's gone looks like one that failed, so it needs as many as earlier years too.
+fn has_enough(directions: Directions, by_year: Map<Int, Int>, date: Date) -> Bool {
+  proved require by_year == count_by_year(directions)
+  claim result == has_every_direction(directions, date)
+
+  present = directions.count((_, logs) => logs.has(date))
+  by_year.all((year, needed) => year > date.year or needed <= present)
+}
+
 fn sum_at(directions: Directions, date: Date, slot: Int) -> Count? {
+  proved require has_every_direction(directions, date)
   claim is_sum_at(result, directions, date, slot)
 
   var sum: Count = 0
-  for _, logs in directions { sum += try (try logs.get(date)).slots[slot] }
+  for _, logs in directions {
+    if logs.get(date) is some(log) { sum += try log.slots[slot] }
+  }
+
   sum
 }
 
-fn sum_on(directions: Directions, date: Date) -> DayLog {
+fn sum_on(directions: Directions, date: Date, is_whole: Bool) -> DayLog {
+  proved require is_whole == has_every_direction(directions, date)
   claim result.date == date and is_sum(result, directions)
 
   DayLog {
     date,
-    slots: List.filled_by(clock.hours_in(date), slot => sum_at(directions, date, slot)),
+    slots: List.filled_by(clock.hours_in(date), slot => {
+      if is_whole { sum_at(directions, date, slot) } else { none }
+    }),
     has_extra_hour: directions.any((_, logs) => logs.get(date) is some(log) and log.has_extra_hour),
   }
 }
@@ -174,10 +203,13 @@ pub fn add_up(directions: Directions) -> SiteLog {
   claim directions.size != 1 or identical(result, directions.value_at(0))
 
   if directions.size == 1 { return directions.value_at(0) }
+  by_year = count_by_year(directions)
   var road = SiteLog()
   for _, logs in directions {
     for date, _ in logs {
-      if not road.has(date) { road[date] = sum_on(directions, date) }
+      if not road.has(date) {
+        road[date] = sum_on(directions, date, has_enough(directions, by_year, date))
+      }
     }
   }
 

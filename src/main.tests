@@ -1024,3 +1024,17 @@ test "a permanent counter keeps its year when its directions change in the next"
     expect rows_from("groups permanent.csv") == ["commuter,P,2026,84,2000"]
   })
 }
+
+test "a day that's given again as zeros excuses no other, whichever file is first" with scenarios {
+  with_tool(() => {
+    write_one_counter()
+    week = dates("2026-06-01", "2026-06-07")
+    write_file(
+      "week.csv",
+      header + rows_with_zeros("R", week, 400, (date, hour) => date.day == 7 and hour == 8),
+    )
+    write_file("again.csv", header + rows_with("R", week[5..6], (_, _) => 0))
+    expect rows_from("estimate permanent.csv {each("week.csv again.csv", "again.csv week.csv")}")
+      == ["R,2026,5,2,commuter,0.0%,400,,,no range: one counter in group"]
+  })
+}

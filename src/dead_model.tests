@@ -130,8 +130,8 @@ fn made_up_directions(edit rng: random.Rng) -> List<List<Hour>> {
   directions
 }
 
-fn compare_with_model(directions: [List<Hour>]) {
-  var all = Readings.new()
+// Each usable day's counts.
+fn modelled_days(directions: [List<Hour>]) -> List<(Date, List<Int>)> {
   var road = copy directions[0], dead = Set<Date>()
   for at, edit hour in road {
     counts = directions.filter_map(hours => hours[at].count)
@@ -140,23 +140,43 @@ fn compare_with_model(directions: [List<Hour>]) {
 
   by_date = directions.flat_map(hours => hours).group_by(hour => hour.date)
   busiest = by_date.map((_, hours) => vehicles_in(hours)).max()
-  for lane, hours in directions {
+  for hours in directions {
     dead.add_all(dead_dates(hours, Set(), busiest))
     for day, logged in hours.group_by(hour => hour.date) {
       if vehicles_in(logged) == 0 { dead.add(day) }
-      for slot, hour in logged {
-        all.add("a", "lane {lane}", clock.Stamp { date: day, position: :slot(slot) }, hour.count)
-      }
     }
   }
 
   if directions.size > 1 { dead = dead_dates(road, dead.union(dead_dates(road, Set()))) }
-  expected = road
+  road
     .group_by(hour => hour.date)
     .filter((day, hours) => not dead.has(day) and hours.all(hour => hour.count is not none))
     .map((day, hours) => (day, hours.filter_map(hour => hour.count)))
-  expect days.screen(all)[0].days.map(day => (day.date, day.counts.map(count => Int(count))))
-    == expected
+}
+
+data Row { lane: Int, stamp: clock.Stamp, count: Int? }
+
+fn rows_of(directions: [List<Hour>]) -> List<Row> {
+  var rows = List<Row>()
+  for lane, hours in directions {
+    for day, logged in hours.group_by(hour => hour.date) {
+      for slot, hour in logged {
+        rows.push(Row {
+          lane,
+          stamp: clock.Stamp { date: day, position: :slot(slot) },
+          count: hour.count,
+        })
+      }
+    }
+  }
+
+  rows
+}
+
+fn screened_days(rows: [Row]) -> List<(Date, List<Int>)> {
+  var all = Readings.new()
+  for row in rows { all.add("a", "lane {row.lane}", row.stamp, row.count) }
+  days.screen(all)[0].days.map(day => (day.date, day.counts.map(count => Int(count))))
 }
 
 test "a road has exactly the days and counts that the model says, in one direction or more" (
@@ -164,6 +184,28 @@ test "a road has exactly the days and counts that the model says, in one directi
 ) {
   var rng = random.new(seed)
   directions = made_up_directions(edit rng)
-  compare_with_model(directions)
-  compare_with_model(directions[..1])
+  for size in [1, directions.size] {
+    expect screened_days(rows_of(directions[..size])) == modelled_days(directions[..size])
+  }
+}
+
+test "in any order, rows that repeat an hour with no more traffic cost only their own days" (
+  seed: u64,
+) {
+  var rng = random.new(seed)
+  directions = made_up_directions(edit rng)
+  for size in [1, directions.size] {
+    var rows = rows_of(directions[..size])
+    repeated = Set.of(rows.map(row => row.stamp.date)).filter(_ => rng.chance(0.6))
+    for row in rows.filter(row => repeated.has(row.stamp.date)) {
+      lower = row.count.map(count => if rng.chance(0.7) { 0 } else { rng.below(count + 1) })
+      rows.push(Row { ..row, count: if rng.chance(0.1) { none } else { lower } })
+    }
+
+    expected = modelled_days(directions[..size]).filter(((day, _)) => not repeated.has(day))
+    expect screened_days(rows) == expected
+    expect screened_days(rows.reversed()) == expected
+    rng.shuffle(edit rows)
+    expect screened_days(rows) == expected
+  }
 }

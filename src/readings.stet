@@ -83,9 +83,17 @@ fn DayLog.slot_for(self, position: clock.Position) -> Int? {
   }
 }
 
+spec fn higher(first: Count?, second: Count?) -> Count? {
+  if first is some(one) and second is some(other) { max(one, other) } else { first else second }
+}
+
 fn DayLog.record(edit self, position: clock.Position, count: Count?) {
-  // A count is never overwritten, and no row goes unnoticed, but for a blank in the skipped hour.
-  claim every at, kept in old @slots { kept is none or @slots[at] == kept }
+  // An hour stands at the highest count that it's given, so their order can't matter.
+  claim every at, kept in old @slots {
+    @slots[at] == if (old self).slot_for(position) == at { higher(kept, count) } else { kept }
+  }
+
+  // No row goes unnoticed, but for a blank in the hour that's skipped.
   claim if (old self).slot_for(position) is some(at) {
     @has_row(at) and @has_extra_hour == (old @has_extra_hour or (old self).has_row(at))
   } else {

@@ -33,11 +33,17 @@ None.
     under 5% of its site's busiest date.
 15. No road gets a figure or a range when it also fits another group: one that's within the
     tolerance and 5.0 points of its closest, where either figure is over 1.5 times the other.
+16. The order of files and rows changes no table, except that when the clocks go back, the first
+    01:00 given is the earlier.
 
 ## Other rules
 - The clocks are those of Europe/London, whatever the machine's zone is. Years run from 1848 to 9998.
 - An hour that's given twice for one direction spoils its day, even if the counts agree. Two site
   names are two counters.
+- In judging other days, and in finding the busiest date, a repeated hour stands at its highest
+  count. A count for the hour that the clocks skip plays no part in either.
+- When the clocks go back, a 01:00 with no offset is the earlier hour unless that already has a row,
+  even a blank one. Otherwise it's the later, however many there are.
 - A file with two columns called site, start, count or direction is refused. Other headings may
   repeat.
 - A row with a blank count still gives its site that direction for that year, or mixes it with the

@@ -110,7 +110,11 @@ fn DayLog.record(edit self, position: clock.Position, count: Count?) {
   }
 
   if @has_row(at) { @has_extra_hour = true }
-  if count is none { @blanks.add(at) } else if @slots[at] is none { @slots[at] = count }
+  if count is some(vehicles) {
+    @slots[at] = max(vehicles, @slots[at] else vehicles)
+  } else {
+    @blanks.add(at)
+  }
 }
 
 spec fn count_at(logs: SiteLog, date: Date, slot: Int) -> Count? {

@@ -54,17 +54,15 @@ pub fn find(days: [Day], all: [Group], own: Size, tolerance: Difference) -> Size
       }
   }
 
-  differences = all.map(group => expansion.difference(days, group.pattern))
-  furthest = min(differences[own] + margin, tolerance)
-  var rival: Size? = none
-  for other, difference in differences {
-    if other == own or difference > furthest or not disagree(days, all[own], all[other]) {
-      continue
-    }
-
-    if rival is some(closest) and differences[closest] <= difference { continue }
-    rival = other
+  furthest = min(expansion.difference(days, all[own].pattern) + margin, tolerance)
+  var closest: (Difference, Size)? = none
+  for other, group in all {
+    // Few groups disagree, and that's much quicker to find than a difference.
+    if other == own or not disagree(days, all[own], group) { continue }
+    difference = expansion.difference(days, group.pattern)
+    if difference > furthest or (closest is some((least, _)) and least <= difference) { continue }
+    closest = (difference, other)
   }
 
-  rival
+  closest?.1
 }

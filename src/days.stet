@@ -93,9 +93,7 @@ fn screen_site(name: Str, directions: Directions) -> Site {
   proved require readings.is_filed_by_date(directions)
   claim result.name == name and is_screened(result, directions)
   claim every day in result.days {
-    every _, logs in directions {
-      not (logs.get(day.date) is some(log) and strays.has_only_strays(log, directions))
-    }
+    every _, logs in directions { not strays.has_only_strays(directions, logs, day.date) }
   }
 
   var site = Site { name, days: [], left_out: [] }

@@ -247,55 +247,69 @@ pub fn dead_dates(
   }
 }
 
-// Whether one of the directions has a reason of its own to be dead on this day.
-spec fn has_own_cause(directions: Directions, dead: Set<Date>, date: Date) -> Bool {
-  any _, logs in directions {
-    has_cause(logs, dead, date)
-      or (logs.get(date) is some(log) and strays.has_only_strays(log, directions))
-  }
-}
-
 // The days on which any of a road's counters was dead. `road` is the sum of the directions. One
 // direction's traffic would hide another's zeros in that, so each is judged alone. The sum is
 // judged too, since zeros in all of them may miss ten vehicles only between them.
 pub fn dead_in_any(directions: Directions, road: SiteLog) -> Set<Date> {
   proved require directions.size != 1 or identical(road, directions.value_at(0))
   claim directions.size == 1 or result.has_all(dead_dates(road))
-  claim every _, logs in directions {
-    if dead_dates(logs, Set(), strays.dates(logs, strays.busiest(directions))) returns own {
-      result.has_all(own)
-    }
+  claim every at, only_strays in strays.find(directions) {
+    if dead_dates(directions.value_at(at), Set(), only_strays) returns own { result.has_all(own) }
   }
 
   claim every _, logs in directions {
-    every date, log in logs {
-      result.has(date) or not strays.has_only_strays(log, directions)
+    every date: Date {
+      result.has(date) or not strays.has_only_strays(directions, logs, date)
     }
   }
 
   claim every date, log in road { result.has(date) or not was_dead(road, result, log) }
   claim every date in result {
-    has_cause(road, result, date) or has_own_cause(directions, result, date)
+    has_cause(road, result, date) or any _, logs in directions {
+      has_cause(logs, result, date) or strays.has_only_strays(directions, logs, date)
+    }
   }
 
-  busiest = strays.busiest(directions)
-  if directions.size == 1 {
-    return dead_dates(road, only_strays: strays.dates(road, busiest))
-  }
-
+  all_strays = strays.find(directions)
+  if directions.size == 1 { return dead_dates(road, only_strays: all_strays[0]) }
   var dead = dead_dates(road)
-  for _, logs in directions {
-    invariant every name, other in directions {
-      if dead_dates(other, Set(), strays.dates(other, busiest)) returns own {
-        _rest.has(name) or dead.has_all(own)
+  spec by_sum = dead
+  for done, only_strays in all_strays {
+    invariant dead.has_all(by_sum)
+    invariant every at in 0..done { dead.has_all(all_strays[at]) }
+    invariant every at in 0..done {
+      if dead_dates(directions.value_at(at), Set(), all_strays[at]) returns own {
+        dead.has_all(own)
       }
     }
 
     invariant every date in dead {
-      has_cause(road, dead, date) or has_own_cause(directions, dead, date)
+      has_cause(road, dead, date) or any _, logs in directions {
+        has_cause(logs, dead, date) or strays.has_only_strays(directions, logs, date)
+      }
     }
 
-    dead.add_all(dead_dates(logs, only_strays: strays.dates(logs, busiest)))
+    logs = directions.value_at(done)
+    own = dead_dates(logs, only_strays: only_strays)
+    spec before = dead
+    prove every date in own {
+      has_cause(logs, own, date) or strays.has_only_strays(directions, logs, date)
+    }
+
+    dead.add_all(own)
+    prove every date in own {
+      has_cause(logs, dead, date) or strays.has_only_strays(directions, logs, date)
+    }
+
+    prove every date in before {
+      has_cause(road, dead, date) or not has_cause(road, before, date)
+    }
+
+    prove every _, other in directions {
+      every date in before {
+        has_cause(other, dead, date) or not has_cause(other, before, date)
+      }
+    }
   }
 
   // A dead direction has lowered the sum on its days, which mustn't pass for what's usual.

@@ -157,25 +157,70 @@ spec fn is_sum(day: DayLog, directions: Directions) -> Bool {
       == any _, logs in directions { logs.get(day.date) is some(log) and log.has_extra_hour }
 }
 
+fn years_of(logs: SiteLog) -> Set<Int> {
+  claim every year: Int { result.has(year) == has_year(logs, year) }
+
+  var years = Set<Int>()
+  for date, _ in logs { years.add(date.year) }
+  years
+}
+
+fn count_each(edit tally: Map<Int, Int>, years: Set<Int>) {
+  claim every year: Int {
+    (tally.get(year) else 0) == ((old tally).get(year) else 0) + Int(years.has(year))
+  }
+
+  for year in years {
+    invariant every other: Int {
+      (tally.get(other) else 0)
+        == ((old tally).get(other) else 0) + Int(years.has(other) and not _rest.has(other))
+    }
+
+    tally.get_or_insert(year, 0) += 1
+  }
+}
+
 // How many directions have a row in each calendar year.
 fn count_by_year(directions: Directions) -> Map<Int, Int> {
   claim every year: Int { (result.get(year) else 0) == directions_in(directions, year) }
 
   var by_year = Map<Int, Int>()
-  for _, logs in directions {
-    for year in Set.of(logs.keys().map(date => Int(date.year))) { by_year.increment(year) }
+  for done in 0..directions.size {
+    invariant every year: Int {
+      (by_year.get(year) else 0) == directions.values()[..done].count(logs => has_year(logs, year))
+    }
+
+    count_each(edit by_year, years_of(directions.value_at(done)))
   }
 
   by_year
 }
 
+proof fn date_is_in_its_year(all: [SiteLog], date: Date) {
+  claim all.count(logs => logs.has(date)) <= all.count(logs => has_year(logs, date.year))
+  claim (all.count(logs => logs.has(date)) == all.count(logs => has_year(logs, date.year)))
+    == every logs in all { logs.has(date) or not has_year(logs, date.year) }
+}
+
 // A date has all of its year's directions just when it has as many. Names may change with the year,
 // but a direction that's gone looks like one that failed, so it needs as many as earlier years too.
 fn has_enough(directions: Directions, by_year: Map<Int, Int>, date: Date) -> Bool {
-  proved require by_year == count_by_year(directions)
+  proved require every year: Int {
+    (by_year.get(year) else 0) == directions_in(directions, year)
+  }
+
   claim result == has_every_direction(directions, date)
 
   present = directions.count((_, logs) => logs.has(date))
+  prove present == directions.values().count(logs => logs.has(date))
+  proof date_is_in_its_year(directions.values(), date)
+  prove (by_year.get(date.year) else 0) == directions_in(directions, date.year)
+  prove if directions_in(directions, date.year) <= present {
+    every at in 0..directions.size {
+      directions.values()[at].has(date) or not has_year(directions.values()[at], date.year)
+    }
+  }
+
   by_year.all((year, needed) => year > date.year or needed <= present)
 }
 

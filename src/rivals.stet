@@ -57,6 +57,18 @@ pub fn find(days: [Day], all: [Group], own: Size, tolerance: Difference) -> Size
   furthest = min(expansion.difference(days, all[own].pattern) + margin, tolerance)
   var closest: (Difference, Size)? = none
   for other, group in all {
+    invariant if closest is some((least, rival)) {
+      rival < other
+        and least == expansion.difference(days, all[rival].pattern)
+        and also_fits(days, all, own, rival, tolerance)
+    }
+
+    invariant every done in 0..other {
+      if also_fits(days, all, own, done, tolerance) {
+        closest is some(best) and best <= (expansion.difference(days, all[done].pattern), done)
+      }
+    }
+
     // Few groups disagree, and that's much quicker to find than a difference.
     if other == own or not disagree(days, all[own], group) { continue }
     difference = expansion.difference(days, group.pattern)

@@ -9,15 +9,27 @@ const least_percent = 5
 
 spec fn vehicles_in(log: DayLog) -> Int { log.slots.sum(slot => Int(slot else 0)) }
 
-// Every count of the site's on this date, whether or not the day is complete.
-spec fn vehicles_on(directions: Directions, date: Date) -> Int {
-  directions.values().sum(logs => if logs.get(date) is some(log) { vehicles_in(log) } else { 0 })
+spec fn vehicles_at(logs: SiteLog, date: Date) -> Int {
+  claim result >= 0
+
+  if logs.get(date) is some(log) { vehicles_in(log) } else { 0 }
 }
 
-// Whether one direction's day has under 50 vehicles, and under 5% of the site's on some date.
-pub spec fn has_only_strays(log: DayLog, directions: Directions) -> Bool {
-  vehicles_in(log) < 50
-    and any date: Date { 100 * vehicles_in(log) < 5 * vehicles_on(directions, date) }
+// Every count of the site's on this date, whether or not the day is complete.
+spec fn vehicles_on(directions: Directions, date: Date) -> Int {
+  directions.values().sum(logs => vehicles_at(logs, date))
+}
+
+// Whether one of the directions has under 50 vehicles on this date, and under 5% of what they all
+// have on some date.
+pub spec fn has_only_strays(directions: Directions, logs: SiteLog, date: Date) -> Bool {
+  opaque
+
+  claim logs.has(date) or not result
+
+  logs.has(date) and vehicles_at(logs, date) < 50 and any other: Date {
+    100 * vehicles_at(logs, date) < 5 * vehicles_on(directions, other)
+  }
 }
 
 spec fn is_busiest(vehicles: Int, directions: Directions) -> Bool {
@@ -25,22 +37,63 @@ spec fn is_busiest(vehicles: Int, directions: Directions) -> Bool {
     and (vehicles == 0 or any date: Date { vehicles_on(directions, date) == vehicles })
 }
 
+fn add_days(edit totals: Map<Date, Int>, logs: SiteLog) {
+  claim every date: Date {
+    (totals.get(date) else 0) == ((old totals).get(date) else 0) + vehicles_at(logs, date)
+  }
+
+  for date, log in logs {
+    invariant every other: Date {
+      (totals.get(other) else 0)
+        == ((old totals).get(other) else 0)
+          + if _rest.has(other) { 0 } else { vehicles_at(logs, other) }
+    }
+
+    totals.get_or_insert(date, 0) += log.total()
+  }
+}
+
 // The most that the site counted on one date.
-pub fn busiest(directions: Directions) -> Int {
+fn busiest(directions: Directions) -> Int {
   claim is_busiest(result, directions)
 
   var totals = Map<Date, Int>()
-  for _, logs in directions {
-    for date, log in logs { totals.get_or_insert(date, 0) += log.total() }
+  for done in 0..directions.size {
+    invariant every date: Date {
+      (totals.get(date) else 0) == directions.values()[..done].sum(logs => vehicles_at(logs, date))
+    }
+
+    add_days(edit totals, directions.value_at(done))
   }
+
+  prove every date: Date { (totals.get(date) else 0) == vehicles_on(directions, date) }
+  prove every date: Date { vehicles_on(directions, date) >= 0 }
 
   totals.values().max() else 0
 }
 
-// The dates on which this direction has too few vehicles, beside its site's `busiest` date.
-pub fn dates(logs: SiteLog, busiest: Int) -> Set<Date> {
+fn dates_in(logs: SiteLog, busiest: Int) -> Set<Date> {
+  claim every date: Date {
+    result.has(date)
+      == (logs.has(date)
+        and vehicles_at(logs, date) < 50
+        and 100 * vehicles_at(logs, date) < 5 * busiest)
+  }
+
   Set.of(logs.keys().filter(date => {
     vehicles = logs[date].total()
     vehicles < least_vehicles and 100 * vehicles < least_percent * busiest
   }))
+}
+
+// For each direction in turn, the dates on which it has only strays.
+pub fn find(directions: Directions) -> List<Set<Date>> {
+  claim result.size == directions.size and every at, dates in result {
+    every date: Date {
+      dates.has(date) == has_only_strays(directions, directions.value_at(at), date)
+    }
+  }
+
+  most = busiest(directions)
+  List.filled_by(directions.size, at => dates_in(directions.value_at(at), most))
 }

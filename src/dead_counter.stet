@@ -247,6 +247,17 @@ pub fn dead_dates(
   }
 }
 
+spec fn has_any_cause(directions: Directions, road: SiteLog, dead: Set<Date>, date: Date) -> Bool {
+  has_cause(road, dead, date) or any _, logs in directions {
+    has_cause(logs, dead, date) or strays.has_only_strays(directions, logs, date)
+  }
+}
+
+proof fn causes_stay(directions: Directions, road: SiteLog, fewer: Set<Date>, more: Set<Date>) {
+  require more.has_all(fewer), every date in fewer { has_any_cause(directions, road, fewer, date) }
+  claim every date in fewer { has_any_cause(directions, road, more, date) }
+}
+
 // The days on which any of a road's counters was dead. `road` is the sum of the directions. One
 // direction's traffic would hide another's zeros in that, so each is judged alone. The sum is
 // judged too, since zeros in all of them may miss ten vehicles only between them.
@@ -264,11 +275,7 @@ pub fn dead_in_any(directions: Directions, road: SiteLog) -> Set<Date> {
   }
 
   claim every date, log in road { result.has(date) or not was_dead(road, result, log) }
-  claim every date in result {
-    has_cause(road, result, date) or any _, logs in directions {
-      has_cause(logs, result, date) or strays.has_only_strays(directions, logs, date)
-    }
-  }
+  claim every date in result { has_any_cause(directions, road, result, date) }
 
   all_strays = strays.find(directions)
   if directions.size == 1 { return dead_dates(road, only_strays: all_strays[0]) }
@@ -283,35 +290,17 @@ pub fn dead_in_any(directions: Directions, road: SiteLog) -> Set<Date> {
       }
     }
 
-    invariant every date in dead {
-      has_cause(road, dead, date) or any _, logs in directions {
-        has_cause(logs, dead, date) or strays.has_only_strays(directions, logs, date)
-      }
-    }
+    invariant every date in dead { has_any_cause(directions, road, dead, date) }
 
-    logs = directions.value_at(done)
-    own = dead_dates(logs, only_strays: only_strays)
+    own = dead_dates(directions.value_at(done), only_strays: only_strays)
     spec before = dead
-    prove every date in own {
-      has_cause(logs, own, date) or strays.has_only_strays(directions, logs, date)
-    }
-
     dead.add_all(own)
-    prove every date in own {
-      has_cause(logs, dead, date) or strays.has_only_strays(directions, logs, date)
-    }
-
-    prove every date in before {
-      has_cause(road, dead, date) or not has_cause(road, before, date)
-    }
-
-    prove every _, other in directions {
-      every date in before {
-        has_cause(other, dead, date) or not has_cause(other, before, date)
-      }
-    }
+    proof causes_stay(directions, road, before, dead)
+    proof causes_stay(directions, road, own, dead)
   }
 
   // A dead direction has lowered the sum on its days, which mustn't pass for what's usual.
-  dead_dates(road, dead)
+  all = dead_dates(road, dead)
+  proof causes_stay(directions, road, dead, all)
+  all
 }

@@ -165,6 +165,7 @@ fn years_of(logs: SiteLog) -> Set<Int> {
   years
 }
 
+// Adds one for each of these years.
 fn count_each(edit tally: Map<Int, Int>, years: Set<Int>) {
   claim every year: Int {
     (tally.get(year) else 0) == ((old tally).get(year) else 0) + Int(years.has(year))

@@ -1,4 +1,6 @@
 # Reviews
+Bugs 1 to 4 have since been fixed. So have three of the gaps, within the limits in README.md: long
+roadworks, a counter that sticks at 1, and a direction that's added or renamed in a later year.
 
 ## 2027-01-07, at commit 5cf0649
 Two bugs were found. Both give a wrong figure, with no note and exit code 0.

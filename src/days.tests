@@ -1,11 +1,9 @@
 import random
-import ./samples { date, dates, direction_header, header, rows_with, site_with }
+import ./samples { date, dates, direction_header, header, parse, rows_with, site_with }
 
 // One day, from a logger that wrote a row with 10 vehicles for each of these hours.
 fn logged(day: Str, hours: [Int]) -> Site {
-  var all = Readings.new()
-  all.add_csv(header + hours.map(hour => "a,{day} {hour.zero_pad(2)}:00,10\n").join(""))
-  screen(all)[0]
+  screen(parse(header + hours.map(hour => "a,{day} {hour.zero_pad(2)}:00,10\n").join("")))[0]
 }
 
 fn Site.flaws(self) -> List<Flaw> { @left_out.map(day => day.flaw) }
@@ -44,10 +42,9 @@ test "the order of the rows makes no difference, and a site's days are its own" 
   // Only b is dead, and only on the 28th and the 30th.
   text = rows_with("a", counted, (_, hour) => 20 + hour)
     + rows_with("b", counted, (day, hour) => if day.day % 2 == 0 and hour == 9 { 0 } else { 30 })
-  var rows = text.lines(), rng = random.new(seed), all = Readings.new()
+  var rows = text.lines(), rng = random.new(seed)
   rng.shuffle(edit rows)
-  all.add_csv(header + rows.join("\n"))
-  sites = screen(all)
+  sites = screen(parse(header + rows.join("\n")))
   expect sites[0] == site_with("a", counted, (_, hour) => 20 + hour)
   expect sites[1].days.map(day => (Int(day.date.day), day.total()))
     == [(27, 720), (29, 690), (31, 720)]
@@ -90,9 +87,7 @@ test "every day that's used would still be used with the dead days deleted" (see
 }
 
 fn with_directions(rows: Str) -> Site {
-  var all = Readings.new()
-  all.add_csv(direction_header + rows)
-  [site] = screen(all) else panic("the rows are all one site's")
+  [site] = screen(parse(direction_header + rows)) else panic("the rows are all one site's")
   site
 }
 
@@ -201,8 +196,6 @@ test "a day's status follows from its rows, whichever are blank and in any order
     }
 
     rng.shuffle(edit rows)
-    var all = Readings.new()
-    all.add_csv(header + rows.join("\n"))
     expected: List<Flaw> = if has_extra {
       [:extra_hour]
     } else if has_gap {
@@ -211,7 +204,7 @@ test "a day's status follows from its rows, whichever are blank and in any order
       []
     }
 
-    expect screen(all)[0].flaws() == expected
+    expect screen(parse(header + rows.join("\n")))[0].flaws() == expected
   }
 }
 

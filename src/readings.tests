@@ -1,10 +1,4 @@
-import ./samples { date, direction_header }
-
-fn parse(text: Str) -> Readings {
-  var readings = Readings.new()
-  readings.add_csv(text)
-  readings
-}
+import ./samples { date, direction_header, parse }
 
 fn day_from(day: Str, rows: Str) -> DayLog {
   parse("site,start,count\n{rows}").sites["a"][whole_road][date(day)]

@@ -8,6 +8,13 @@ pub fn date(text: Str) -> Date { Date.parse(text) else panic("a test's date is v
 
 pub fn dates(first: Str, last: Str) -> List<Date> { date(first).through(date(last)) }
 
+// The readings in one CSV file.
+pub fn parse(text: Str) -> Readings {
+  var all = Readings.new()
+  all.add_csv(text)
+  all
+}
+
 // The readings of a counter that gave `traffic(date, clock hour)` for each hour of these dates.
 pub fn readings_with(name: Str, counted: [Date], traffic: fn(Date, Int) -> Int?) -> Readings {
   var all = Readings.new()

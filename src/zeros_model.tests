@@ -7,10 +7,9 @@ import ./clock
 import ./counters
 import ./days { Day }
 import ./groups
-import ./readings { Readings }
 import ./reports
 import ./roads { Road, commuter }
-import ./samples { date, direction_header, first_weeks, rows_with, site_with }
+import ./samples { date, direction_header, first_weeks, parse, rows_with, site_with }
 
 // Three to ten days, which start in the week from `monday`.
 fn made_up_dates(edit rng: random.Rng, monday: Str) -> List<Date> {
@@ -119,9 +118,7 @@ test "one direction's zeros cost a figure just when they hide too much of the ro
       road.count(day, hour) - road.count(day, hour) * tenths[hour / 12] / 10
     })
 
-    var readings = Readings.new()
-    readings.add_csv(direction_header + north + south)
-    site = days.screen(readings)[0]
+    site = days.screen(parse(direction_header + north + south))[0]
     row = reports.estimate_sheet([site], 2026, all, 2026, 12, :month_and_weekday).rows[0]
     if row[4] != all[0].name { continue }
     truth = road.counted("c", site.days.map(day => day.date)).days.sum(day => day.total())

@@ -223,34 +223,45 @@ const per_thousand: [Int; 24] = [
   10, 5, 5, 5, 5, 10, 30, 80, 90, 60, 50, 50, 50, 50, 55, 65, 85, 90, 65, 45, 35, 25, 20, 15,
 ]
 
-// Such a road with `daily` vehicles a day, whose counter sometimes reads zero.
-fn rows_with_zeros(
+fn is_never_zero(_date: time.Date, _hour: Int) -> Bool { false }
+
+fn is_night(_date: time.Date, hour: Int) -> Bool { hour >= 22 or hour < 6 }
+
+// Such a road with `daily` vehicles a day, apart from the dates that have their own `totals`. Its
+// counter sees `percent.0` of the traffic before noon and `percent.1` after, as one direction's
+// would, and reads zero whenever `is_zero` says so.
+fn commuter_rows(
   name: Str,
   counted: [time.Date],
   daily: Int,
-  is_zero: fn(time.Date, Int) -> Bool,
+  totals: [(Str, Int)] = [],
+  percent: (Int, Int) = (100, 100),
+  is_zero: fn(time.Date, Int) -> Bool = is_never_zero,
 ) -> Text {
   rows_with(name, counted, (date, hour) => {
-    if is_zero(date, hour) { 0 } else { per_thousand[hour] * daily / 1000 }
+    if is_zero(date, hour) { return 0 }
+    total = totals.first_where(((day, _)) => day == "{date}")?.1 else daily
+    per_thousand[hour] * total * (if hour < 12 { percent.0 } else { percent.1 }) / 100_000
   })
 }
 
 fn write_one_counter() {
-  write_file("permanent.csv", header + rows_with_zeros("P", first_weeks(), 1000, (_, _) => false))
+  write_file("permanent.csv", header + commuter_rows("P", first_weeks(), 1000))
 }
 
-fn estimates_for(short_rows: Str) -> List<Text> {
-  write_one_counter()
-  write_file("short.csv", header + short_rows)
-  rows_from("estimate permanent.csv short.csv")
+// The rows that `estimate` prints for this file, by the counters that are in permanent.csv.
+fn estimates_for(short_file: Str, options: Str = "") -> List<Text> {
+  write_file("short.csv", short_file)
+  rows_from("estimate permanent.csv short.csv {options}".trim())
 }
 
 test "a counter that stops every night gives no figure" with scenarios {
   with_tool(() => {
+    write_one_counter()
     week = dates("2026-05-11", "2026-05-17")
-    healthy = rows_with_zeros("Healthy", week, 800, (_, _) => false)
-    night = rows_with_zeros("Night", week, 800, (_, hour) => hour >= 22 or hour < 6)
-    expect estimates_for(healthy + night) == [
+    healthy = commuter_rows("Healthy", week, 800)
+    night = commuter_rows("Night", week, 800, is_zero: is_night)
+    expect estimates_for(header + healthy + night) == [
       "Healthy,2026,7,0,commuter,0.0%,800,,,no range: one counter in group",
       "Night,2026,7,0,commuter,7.5%,,,,suspect zeros: 7.5% of traffic missing",
     ]
@@ -259,21 +270,24 @@ test "a counter that stops every night gives no figure" with scenarios {
 
 test "a counter that stops in every rush hour gives no figure" with scenarios {
   with_tool(() => {
-    rush = rows_with_zeros("Rush", dates("2026-05-12", "2026-05-14"), 400, (_, hour) => hour == 8)
-    expect estimates_for(rush)
+    write_one_counter()
+    rush =
+      commuter_rows("Rush", dates("2026-05-12", "2026-05-14"), 400, is_zero: (_, hour) => hour == 8)
+    expect estimates_for(header + rush)
       == ["Rush,2026,3,0,commuter,9.0%,,,,suspect zeros: 9.0% of traffic missing"]
   })
 }
 
 test "zeros cost a figure from 3.0% of the group's traffic" with scenarios {
   with_tool(() => {
+    write_one_counter()
     week = dates("2026-05-11", "2026-05-17")
-    at = rows_with_zeros("At", week, 800, (_, hour) => hour < 5)
-    under = rows_with_zeros("Under", week, 800, (date, hour) => {
+    at = commuter_rows("At", week, 800, is_zero: (_, hour) => hour < 5)
+    under = commuter_rows("Under", week, 800, is_zero: (date, hour) => {
       hour < 5 and (Int(date.day), hour) != (12, 2)
     })
 
-    expect estimates_for(at + under) == [
+    expect estimates_for(header + at + under) == [
       "At,2026,7,0,commuter,3.0%,,,,suspect zeros: 3.0% of traffic missing",
       "Under,2026,7,0,commuter,2.9%,777,,,no range: one counter in group",
     ]
@@ -282,20 +296,26 @@ test "zeros cost a figure from 3.0% of the group's traffic" with scenarios {
 
 test "the share is rounded before it's judged, and a half goes up" with scenarios {
   with_tool(() => {
+    write_one_counter()
+
     // Twenty nights have 3% of the traffic, and each hour that's counted takes off 0.025%.
     counted = dates("2026-05-04", "2026-05-23")
     (half, less) = (2, 3)
-    rows = [half, less].map(nights => rows_with_zeros("{nights}", counted, 800, (date, hour) => {
-      hour < 5 and not (hour == 4 and date.day < 4 + nights)
-    }))
+    rows = [half, less].map(
+      nights => commuter_rows("{nights}", counted, 800, is_zero: (date, hour) => {
+        hour < 5 and not (hour == 4 and date.day < 4 + nights)
+      })
+    )
 
-    expect estimates_for(rows.join("")).map(row => "{row.cut_last(',').1 else ""}")
+    expect estimates_for(header + rows.join("")).map(row => "{row.cut_last(',').1 else ""}")
       == ["suspect zeros: 3.0% of traffic missing", "no range: one counter in group"]
   })
 }
 
 test "zeros cost a figure from ten vehicles a day" with scenarios {
   with_tool(() => {
+    write_one_counter()
+
     // 4% of this lane's 250 vehicles is ten.
     lane = [0, 0, 0, 0, 0, 0, 8, 21, 23, 16, 13, 13, 13, 13, 14, 17, 22, 24, 17, 12, 9, 6, 5, 4]
     counted = dates("2026-05-12", "2026-05-14")
@@ -304,7 +324,7 @@ test "zeros cost a figure from ten vehicles a day" with scenarios {
       if date.day == 12 and hour == 12 { 12 } else { lane[hour] }
     })
 
-    expect estimates_for(at + under) == [
+    expect estimates_for(header + at + under) == [
       "At,2026,3,0,commuter,4.1%,,,,suspect zeros: 4.0% of traffic missing",
       "Under,2026,3,0,commuter,4.1%,250,,,no range: one counter in group",
     ]
@@ -313,14 +333,15 @@ test "zeros cost a figure from ten vehicles a day" with scenarios {
 
 test "a repeated hour is a zero only if both are, and a skipped one isn't" with scenarios {
   with_tool(() => {
+    write_one_counter()
     (spring, autumn) = (dates("2026-03-27", "2026-03-29"), dates("2026-10-23", "2026-10-25"))
     twice = "One,2026-10-25 01:00,0\n".repeat(2)
     counts = each((0, 4), (4, 0))
-    one = rows_with_zeros("One", autumn, 800, (_, hour) => hour < 5)
+    one = commuter_rows("One", autumn, 800, is_zero: (_, hour) => hour < 5)
       .replace(twice, "One,2026-10-25 01:00,{counts.0}\nOne,2026-10-25 01:00,{counts.1}\n")
-    both = rows_with_zeros("Both", autumn, 800, (_, hour) => hour < 5)
-    skipped = rows_with_zeros("Spring", spring, 800, (_, hour) => hour < 5)
-    expect estimates_for(both + one + skipped) == [
+    both = commuter_rows("Both", autumn, 800, is_zero: (_, hour) => hour < 5)
+    skipped = commuter_rows("Spring", spring, 800, is_zero: (_, hour) => hour < 5)
+    expect estimates_for(header + both + one + skipped) == [
       "Both,2026,3,0,commuter,3.0%,,,,suspect zeros: 3.0% of traffic missing",
       "One,2026,3,0,commuter,2.8%,777,,,no range: one counter in group",
       "Spring,2026,3,0,commuter,3.0%,776,,,no range: one counter in group",
@@ -330,19 +351,21 @@ test "a repeated hour is a zero only if both are, and a skipped one isn't" with 
 
 test "zeros don't matter in a day that's left out, or a count with no group" with scenarios {
   with_tool(() => {
-    gated = rows_with_zeros("Gated", dates("2026-05-12", "2026-05-14"), 200, (_, hour) => {
+    write_one_counter()
+    gated = commuter_rows("Gated", dates("2026-05-12", "2026-05-14"), 200, is_zero: (_, hour) => {
       hour is not 7..=18
     })
 
-    outage = rows_with_zeros("Outage", dates("2026-05-11", "2026-05-15"), 800, (date, hour) => {
-      date.day == 13 and hour is 7..=18
-    })
+    outage = commuter_rows(
+      "Outage",
+      dates("2026-05-11", "2026-05-15"),
+      800,
+      is_zero: (date, hour) => { date.day == 13 and hour is 7..=18 },
+    )
 
-    short = rows_with_zeros("Short", dates("2026-05-12", "2026-05-13"), 800, (_, hour) => {
-      hour >= 22 or hour < 6
-    })
+    short = commuter_rows("Short", dates("2026-05-12", "2026-05-13"), 800, is_zero: is_night)
 
-    expect estimates_for(gated + outage + short) == [
+    expect estimates_for(header + gated + outage + short) == [
       "Gated,2026,3,0,unmatched,21.0%,,,,resembles no group",
       "Outage,2026,4,1,commuter,0.0%,800,,,no range: one counter in group",
       "Short,2026,2,0,,,,,,under 3 usable days in 2026",
@@ -352,8 +375,8 @@ test "zeros don't matter in a day that's left out, or a count with no group" wit
 
 test "a permanent counter that stops every night keeps its figure and its trials" with scenarios {
   with_tool(() => {
-    healthy = rows_with_zeros("P", whole_year(), 1000, (_, _) => false)
-    night = rows_with_zeros("Q", whole_year(), 800, (_, hour) => hour >= 22 or hour < 6)
+    healthy = commuter_rows("P", whole_year(), 1000)
+    night = commuter_rows("Q", whole_year(), 800, is_zero: is_night)
     write_file("permanent.csv", header + healthy + night)
     expect rows_from("groups permanent.csv")
       == ["commuter,P,2026,365,1000", "commuter,Q,2026,365,740"]
@@ -405,14 +428,6 @@ test "a reader that goes away ends the command with 141" with scenarios {
   })
 }
 
-// A commuter road with `daily` vehicles a day, apart from the dates that have their own totals.
-fn commuter_rows(name: Str, counted: [time.Date], daily: Int, totals: [(Str, Int)] = []) -> Text {
-  rows_with(name, counted, (date, hour) => {
-    total = totals.first_where(((day, _)) => day == "{date}")?.1 else daily
-    per_thousand[hour] * total / 1000
-  })
-}
-
 // The first week of each month that begins on a Monday.
 fn full_weeks() -> List<time.Date> {
   whole_year().filter(date => date.monday().year == 2026 and date.monday().day <= 7)
@@ -430,7 +445,7 @@ fn write_four_counters() {
 
   for (name, daily, in_june) in counters {
     in_may: List<(Str, Int)> = [("2026-05-04", daily * 6 / 10), ("2026-05-11", daily * 14 / 10)]
-    rows.add(commuter_rows(name, common, daily, in_may + in_june))
+    rows.add(commuter_rows(name, common, daily, totals: in_may + in_june))
     rows.add(commuter_rows(name, dates("2027-10-29", "2027-10-31"), daily * 12 / 10))
   }
 
@@ -493,20 +508,16 @@ test "groups and days refuse --same-days" with scenarios {
   })
 }
 
-fn same_day_estimates(short_rows: Str, options: Str = "") -> List<Text> {
-  write_four_counters()
-  write_file("short.csv", header + short_rows)
-  rows_from("estimate permanent.csv short.csv --same-days{options}")
-}
-
 test "a holiday sways a figure, but not with --same-days" with scenarios {
   with_tool(() => {
     write_four_counters()
     write_file(
       "may.csv",
       header
-        + commuter_rows("Holiday", dates("2026-05-04", "2026-05-10"), 3000, [("2026-05-04", 1800)])
-        + commuter_rows("Next week", dates("2026-05-11", "2026-05-17"), 3000, [
+        + commuter_rows("Holiday", dates("2026-05-04", "2026-05-10"), 3000, totals: [
+          ("2026-05-04", 1800),
+        ])
+        + commuter_rows("Next week", dates("2026-05-11", "2026-05-17"), 3000, totals: [
           ("2026-05-11", 4200),
         ]),
     )
@@ -528,9 +539,15 @@ test "a holiday sways a figure, but not with --same-days" with scenarios {
 
 test "with --same-days, a figure needs three days that its own group has too" with scenarios {
   with_tool(() => {
+    write_four_counters()
+
     // Only D, which is in another group, has the week from 15 June.
-    rows = commuter_rows("Median", dates("2026-06-02", "2026-06-04"), 2000, [("2026-06-03", 1400)])
-      + commuter_rows("Four shared", dates("2026-06-11", "2026-06-17"), 600, [("2026-06-15", 1200)])
+    rows = commuter_rows("Median", dates("2026-06-02", "2026-06-04"), 2000, totals: [
+      ("2026-06-03", 1400),
+    ])
+      + commuter_rows("Four shared", dates("2026-06-11", "2026-06-17"), 600, totals: [
+        ("2026-06-15", 1200),
+      ])
       + commuter_rows("Two shared", dates("2026-06-13", "2026-06-19"), 600)
       + commuter_rows("One counter", dates("2026-07-13", "2026-07-15"), 800)
       + commuter_rows("Two days", dates("2026-06-01", "2026-06-02"), 600)
@@ -540,7 +557,7 @@ test "with --same-days, a figure needs three days that its own group has too" wi
         10
       })
 
-    expect same_day_estimates(rows) == [
+    expect estimates_for(header + rows, "--same-days") == [
       "Four shared,2026,7,0,4,commuter,3.6%,600,600,600,",
       "Median,2026,3,0,3,commuter,0.0%,2000,1923,2000,",
       "One counter,2026,3,0,3,commuter,0.0%,800,769,800,",
@@ -553,23 +570,29 @@ test "with --same-days, a figure needs three days that its own group has too" wi
 
 test "with --same-days, zeros are judged on the shared days alone" with scenarios {
   with_tool(() => {
-    shared = rows_with_zeros(
+    write_four_counters()
+    shared = commuter_rows(
       "Shared zeros",
       dates("2026-06-12", "2026-06-18"),
       400,
-      (date, hour) => { date.weekday() >= 6 and hour is 20..=21 },
+      is_zero: (date, hour) => { date.weekday() >= 6 and hour is 20..=21 },
     )
 
-    unshared = rows_with_zeros(
+    unshared = commuter_rows(
       "Unshared zeros",
       dates("2026-07-01", "2026-07-08"),
       400,
-      (date, hour) => { date.weekday() >= 6 and hour is 19..=22 },
+      is_zero: (date, hour) => { date.weekday() >= 6 and hour is 19..=22 },
     )
 
     // With too few shared days, its zeros aren't judged at all.
-    two = rows_with_zeros("Two", dates("2026-06-13", "2026-06-19"), 800, (_, hour) => hour < 6)
-    expect same_day_estimates(shared + two + unshared) == [
+    two = commuter_rows(
+      "Two",
+      dates("2026-06-13", "2026-06-19"),
+      800,
+      is_zero: (_, hour) => hour < 6,
+    )
+    expect estimates_for(header + shared + two + unshared, "--same-days") == [
       "Shared zeros,2026,7,0,3,commuter,1.7%,,,,suspect zeros: 4.0% of traffic missing",
       "Two,2026,7,0,2,commuter,4.0%,,,,under 3 shared days",
       "Unshared zeros,2026,8,0,3,commuter,3.1%,400,385,400,",
@@ -579,10 +602,11 @@ test "with --same-days, zeros are judged on the shared days alone" with scenario
 
 test "with --same-days, another year's count gives a figure for the factors' year" with scenarios {
   with_tool(() => {
+    write_four_counters()
     rows = commuter_rows("Grown", dates("2027-10-29", "2027-10-31"), 3600)
       + commuter_rows("Too late", dates("2027-11-01", "2027-11-03"), 3000)
       + commuter_rows("Last year", dates("2026-05-04", "2026-05-06"), 3000)
-    expect same_day_estimates(rows, " --counted 2027") == [
+    expect estimates_for(header + rows, "--same-days --counted 2027") == [
       "Grown,2026,3,0,3,commuter,0.2%,3000,3000,3000,",
       "Last year,2026,0,3,,,,,,,under 3 usable days in 2027",
       "Too late,2026,3,0,0,commuter,0.0%,,,,under 3 shared days",
@@ -592,29 +616,23 @@ test "with --same-days, another year's count gives a figure for the factors' yea
 
 test "with --same-days, the reasons for having no range are the same" with scenarios {
   with_tool(() => {
+    write_four_counters()
+
     // Its usable days fall on three weekdays, but its shared days are all Mondays.
     mondays = whole_year().filter(date => date.weekday() == 1 and date.month <= 3 and date.day <= 7)
     rows = commuter_rows("Mondays", mondays + dates("2026-03-10", "2026-03-11"), 600)
       + rows_with("Even", dates("2026-06-15", "2026-06-17"), (_, _) => 20)
-    expect same_day_estimates(rows) == [
+    expect estimates_for(header + rows, "--same-days") == [
       "Even,2026,3,0,3,general,0.0%,480,,,no range: one counter in group",
       "Mondays,2026,5,0,3,commuter,0.0%,600,,,no range: too few trials",
     ]
   })
 }
 
-// One direction of a commuter road with `daily` vehicles a day. It carries `percent.0` of the
-// traffic before noon, and `percent.1` after.
-fn direction_rows(name: Str, counted: [time.Date], daily: Int, percent: (Int, Int)) -> Text {
-  rows_with(name, counted, (_, hour) => {
-    per_thousand[hour] * daily * (if hour < 12 { percent.0 } else { percent.1 }) / 100_000
-  })
-}
-
 // A road that's busy one way in the morning, and the other way at night.
 fn tidal_rows(name: Str, counted: [time.Date], daily: Int) -> Text {
-  direction_rows("{name},N", counted, daily, (80, 20))
-    + direction_rows("{name},S", counted, daily, (20, 80))
+  commuter_rows("{name},N", counted, daily, percent: (80, 20))
+    + commuter_rows("{name},S", counted, daily, percent: (20, 80))
 }
 
 fn three_days() -> List<time.Date> { dates("2026-06-01", "2026-06-03") }
@@ -638,9 +656,9 @@ fn write_short_directions() {
   write_file(
     "short.csv",
     direction_header
-      + direction_rows("Lanes,lane 1", three_days(), 5000, (40, 40))
-      + direction_rows("Lanes,lane 2", three_days(), 5000, (48, 12))
-      + direction_rows("Lanes,lane 3", three_days(), 5000, (12, 48))
+      + commuter_rows("Lanes,lane 1", three_days(), 5000, percent: (40, 40))
+      + commuter_rows("Lanes,lane 2", three_days(), 5000, percent: (48, 12))
+      + commuter_rows("Lanes,lane 3", three_days(), 5000, percent: (12, 48))
       + commuter_rows("One way,westbound", three_days(), 1000)
       + tidal_rows("Tidal", dates("2026-06-01", "2026-06-07"), 2000)
       + commuter_rows("Whole,", three_days(), 3000),
@@ -665,9 +683,12 @@ test "however many directions a short count has, it's one road" with scenarios {
 }
 
 fn write_north_and_south() {
-  write_file("north.csv", direction_header + direction_rows("C2,N", three_days(), 4000, (80, 20)))
+  write_file(
+    "north.csv",
+    direction_header + commuter_rows("C2,N", three_days(), 4000, percent: (80, 20)),
+  )
   var south = "Count,Start,Site, DIRECTION \n"
-  for at, row in direction_rows("C2", three_days(), 4000, (20, 80)).lines() {
+  for at, row in commuter_rows("C2", three_days(), 4000, percent: (20, 80)).lines() {
     south.add("{row.split(',').list().reversed().join(",")},{["S", " S "][at % 2]}\n")
   }
 
@@ -736,26 +757,20 @@ test "a site can't have both directions and the whole road, in one file or sever
   })
 }
 
-fn estimates_for_directions(short_rows: Str, options: Str = "") -> List<Text> {
-  write_one_counter()
-  write_file("short.csv", direction_header + short_rows)
-  rows_from("estimate permanent.csv short.csv{options}")
-}
-
-fn is_night(_date: time.Date, hour: Int) -> Bool { hour >= 22 or hour < 6 }
-
 test "one direction that stops every night gives no figure, if it hides enough" with scenarios {
   with_tool(() => {
+    write_one_counter()
+
     // The night has 7.5% of the traffic, and N has two fifths of one road and a fifth of the other.
-    rows = rows_with_zeros("At,N", three_days(), 400, is_night)
+    rows = commuter_rows("At,N", three_days(), 400, is_zero: is_night)
       + commuter_rows("At,S", three_days(), 600)
-      + rows_with_zeros("Under,N", three_days(), 200, is_night)
+      + commuter_rows("Under,N", three_days(), 200, is_zero: is_night)
       + commuter_rows("Under,S", three_days(), 800)
-    expect estimates_for_directions(rows) == [
+    expect estimates_for(direction_header + rows) == [
       "At,2026,3,0,commuter,2.9%,,,,suspect zeros: 3.0% of traffic missing",
       "Under,2026,3,0,commuter,1.4%,985,,,no range: one counter in group",
     ]
-    expect estimates_for_directions(rows, " --same-days")[0]
+    expect estimates_for(direction_header + rows, "--same-days")[0]
       == "At,2026,3,0,3,commuter,2.9%,,,,suspect zeros: 3.0% of traffic missing"
   })
 }
@@ -763,41 +778,47 @@ test "one direction that stops every night gives no figure, if it hides enough" 
 test "a direction's zeros hide nothing if the road's traffic all went the other way"
     with scenarios {
   with_tool(() => {
-    rows = rows_with_zeros("A,N", three_days(), 400, is_night)
+    write_one_counter()
+    rows = commuter_rows("A,N", three_days(), 400, is_zero: is_night)
       + rows_with("A,S", three_days(), (date, hour) => {
         per_thousand[hour] * (if is_night(date, hour) { 5 } else { 3 }) / 5
       })
 
-    expect estimates_for_directions(rows)
+    expect estimates_for(direction_header + rows)
       == ["A,2026,3,0,commuter,0.0%,1000,,,no range: one counter in group"]
   })
 }
 
 test "zeros in every direction hide as much as those of a whole road" with scenarios {
   with_tool(() => {
-    rows = ["A,N", "A,S"].map(name => rows_with_zeros(name, three_days(), 400, is_night)).join("")
-    expect estimates_for_directions(rows)
+    write_one_counter()
+    rows =
+      ["A,N", "A,S"].map(name => commuter_rows(name, three_days(), 400, is_zero: is_night)).join("")
+    expect estimates_for(direction_header + rows)
       == ["A,2026,3,0,commuter,7.5%,,,,suspect zeros: 7.5% of traffic missing"]
   })
 }
 
 test "if each hour has a zero in some direction, no traffic is vouched for" with scenarios {
   with_tool(() => {
+    write_one_counter()
     rows = [0, 1].map(lane => {
-      rows_with_zeros("A,{lane}", three_days(), 400, (_, hour) => hour % 2 == lane)
+      commuter_rows("A,{lane}", three_days(), 400, is_zero: (_, hour) => hour % 2 == lane)
     })
 
-    expect estimates_for_directions(rows.join(""))
+    expect estimates_for(direction_header + rows.join(""))
       == ["A,2026,3,0,commuter,0.0%,,,,suspect zeros: 100.0% of traffic missing"]
   })
 }
 
 test "in a direction too, autumn's 01:00 counts once and spring's isn't a zero" with scenarios {
   with_tool(() => {
+    write_one_counter()
     counted = each(dates("2026-03-27", "2026-03-29"), dates("2026-10-23", "2026-10-25"))
-    rows = rows_with_zeros("A,N", counted, 800, is_night) + commuter_rows("A,S", counted, 200)
+    rows =
+      commuter_rows("A,N", counted, 800, is_zero: is_night) + commuter_rows("A,S", counted, 200)
     share = if counted[0].month == 3 { "5.9" } else { "6.0" }
-    expect estimates_for_directions(rows)[0].ends_with("zeros: {share}% of traffic missing")
+    expect estimates_for(direction_header + rows)[0].ends_with("zeros: {share}% of traffic missing")
   })
 }
 
@@ -936,7 +957,7 @@ test "a road gets no figure if it also fits a group that gives a very different 
           commuter_rows("June", june, 1000),
           commuter_rows("October", dates("2026-10-01", "2026-10-07"), 1000),
           commuter_rows("Late June", dates("2026-06-15", "2026-06-21"), 1000),
-          rows_with_zeros("Zeros", june, 1000, is_night),
+          commuter_rows("Zeros", june, 1000, is_zero: is_night),
         ].join(""),
     )
     expect rows_from("estimate works.csv short.csv") == [
@@ -1031,7 +1052,7 @@ test "a day that's given again as zeros excuses no other, whichever file is firs
     week = dates("2026-06-01", "2026-06-07")
     write_file(
       "week.csv",
-      header + rows_with_zeros("R", week, 400, (date, hour) => date.day == 7 and hour == 8),
+      header + commuter_rows("R", week, 400, is_zero: (date, hour) => date.day == 7 and hour == 8),
     )
     write_file("again.csv", header + rows_with("R", week[5..6], (_, _) => 0))
     expect rows_from("estimate permanent.csv {each("week.csv again.csv", "again.csv week.csv")}")

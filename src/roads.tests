@@ -3,7 +3,7 @@ import time { Date }
 import ./clock
 import ./counters { Counter }
 import ./days { Site }
-import ./samples { site_with, whole_year }
+import ./samples { rows_with, site_with, whole_year }
 
 pub type Use = commuter | visitor | night_freight
 
@@ -26,6 +26,10 @@ pub fn Road.count(self, date: Date, hour: Int) -> Int {
 
 pub fn Road.counted(self, name: Str, dates: [Date]) -> Site {
   site_with(name, dates, (date, hour) => @count(date, hour))
+}
+
+pub fn Road.rows(self, name: Str, counted: [Date]) -> Text {
+  rows_with(name, counted, (date, hour) => @count(date, hour))
 }
 
 pub fn Road.counter(self, name: Str) -> Counter {

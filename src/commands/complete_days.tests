@@ -1,0 +1,70 @@
+// A day is used only if it has exactly one count for each of its hours.
+import server/scenarios { CommandResult, run_command, write_file }
+import ../main { with_tool }
+import ../samples { dates, header, rows_with }
+import ./helpers { commuter_rows, rows_from, three_days, write_one_counter }
+
+test "days lists what can be used, from several files" with scenarios {
+  with_tool(() => {
+    write_file("a.csv", header + rows_with("Lôn", dates("2026-03-28", "2026-03-29"), (_, _) => 10))
+    write_file("b.csv", header + "Lôn,2026-03-27 23:00,4\n=B,2026-03-29 01:00,0\n")
+    expect run_command("days a.csv b.csv") == CommandResult {
+      stdout: """
+        site  date        hours  vehicles  status
+        =B    2026-03-29                   more hours than the day has
+        Lôn   2026-03-27                   hours missing
+        Lôn   2026-03-28     24       240  usable
+        Lôn   2026-03-29     23       230  usable
+
+        """,
+    }
+
+    expect run_command("days b.csv --csv").stdout == """
+      site,date,hours,vehicles,status
+      "'=B","2026-03-29","","","more hours than the day has"
+      Lôn,2026-03-27,,,hours missing
+
+      """
+  })
+}
+
+test "an extra row spoils its day even if it's blank, but not in the hour that's skipped"
+    with scenarios {
+  with_tool(() => {
+    (june, spring, autumn) =
+      (three_days(), dates("2026-03-29", "2026-03-29"), dates("2026-10-25", "2026-10-25"))
+    rows = commuter_rows("Lanes", june[..2], 3000)
+      + commuter_rows("Lanes", june[..1], 3000)
+      + rows_with("Lanes", june[1..2], (_, _) => 0).replace(",0\n", ",\n")
+      + "Blank first,2026-06-01 08:00,\n"
+      + commuter_rows("Blank first", june[..1], 1000)
+      + commuter_rows("Back", autumn, 1000)
+      + "Back,2026-10-25 01:00,\n"
+      + commuter_rows("Forward", spring, 1000)
+      + "Forward,2026-03-29 01:00,\n"
+      + commuter_rows("One blank", june[..1], 1000).replace("08:00,90", "08:00,")
+    write_file("twice.csv", header + rows)
+    expect rows_from("days twice.csv") == [
+      "Back,2026-10-25,,,more hours than the day has",
+      "Blank first,2026-06-01,,,more hours than the day has",
+      "Forward,2026-03-29,23,995,usable",
+      "Lanes,2026-06-01,,,more hours than the day has",
+      "Lanes,2026-06-02,,,more hours than the day has",
+      "One blank,2026-06-01,,,hours missing",
+    ]
+  })
+}
+
+test "a day that's given again as zeros excuses no other, whichever file is first" with scenarios {
+  with_tool(() => {
+    write_one_counter()
+    week = dates("2026-06-01", "2026-06-07")
+    write_file(
+      "week.csv",
+      header + commuter_rows("R", week, 400, is_zero: (date, hour) => date.day == 7 and hour == 8),
+    )
+    write_file("again.csv", header + rows_with("R", week[5..6], (_, _) => 0))
+    expect rows_from("estimate permanent.csv {each("week.csv again.csv", "again.csv week.csv")}")
+      == ["R,2026,5,2,commuter,0.0%,400,,,no range: one counter in group"]
+  })
+}

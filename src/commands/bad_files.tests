@@ -52,3 +52,12 @@ test "24:00 is refused even with seconds, an offset and a blank count" with scen
       == CommandResult { exit_code: 1, stderr: "aadt: gmt.csv: line 3: {labelled_by_end}\n" }
   })
 }
+
+test "a row may have 1,000,000 vehicles, and no more" with scenarios {
+  with_tool(() => {
+    write_file("bad.csv", header + "A,2026-06-01 07:00,1000000\nA,2026-06-01 08:00,1000001\n")
+    problem = "the count isn't blank or a whole number from 0 to 1,000,000"
+    expect run_command("days bad.csv")
+      == CommandResult { exit_code: 1, stderr: "aadt: bad.csv: line 3: {problem}\n" }
+  })
+}

@@ -1,8 +1,29 @@
 // A day is used only if it has exactly one count for each of its hours.
+import time
 import server/scenarios { CommandResult, run_command, write_file }
+import ../clock
 import ../main { with_tool }
-import ../samples { dates, header, rows_with }
-import ./helpers { commuter_rows, rows_from, three_days, write_one_counter }
+import ../samples { date, dates, header, rows_with }
+import ./helpers { commuter_rows, per_thousand, rows_from, three_days, write_one_counter }
+
+// A commuter road's day, from a logger that writes the start of each hour as `start(slot, hour)`.
+fn logged_rows(name: Str, day: Str, start: fn(Int, Int) -> Text) -> Text {
+  var rows = ""
+  for slot, hour in clock.clock_hours(date(day)) {
+    rows.add("{name},{start(slot, hour)},{per_thousand[hour]}\n")
+  }
+
+  rows
+}
+
+fn gmt_rows(day: Str, midnight: Str) -> Text {
+  first = time.parse(midnight) else panic("a test's time is valid")
+  logged_rows("GMT", day, (slot, _) => "{time.format(first + 1h * slot)[..16]}Z")
+}
+
+fn british_rows(name: Str, day: Str, written: Str) -> Text {
+  logged_rows(name, day, (_, hour) => "{written} {hour.zero_pad(2)}:00")
+}
 
 test "days lists what can be used, from several files" with scenarios {
   with_tool(() => {
@@ -25,6 +46,32 @@ test "days lists what can be used, from several files" with scenarios {
       Lôn,2026-03-27,,,hours missing
 
       """
+  })
+}
+
+test "a day has its true hours, whether they're in GMT or have British dates" with scenarios {
+  with_tool(() => {
+    gmt = gmt_rows("2026-10-24", "2026-10-23T23:00:00Z")
+      + gmt_rows("2026-10-25", "2026-10-24T23:00:00Z")
+      + gmt_rows("2026-03-29", "2026-03-29T00:00:00Z")
+    one = "One 01:00,25/10/2026 01:00,5\n"
+    british = british_rows("British", "2026-10-25", "25/10/2026")
+      + british_rows("British", "2026-12-11", "11/12/2026")
+      + british_rows("One 01:00", "2026-10-25", "25/10/2026").replace(one + one, one)
+    write_file("gmt.csv", header + gmt)
+    write_file("british.csv", header + british)
+    expect run_command("days gmt.csv british.csv") == CommandResult {
+      stdout: """
+        site       date        hours  vehicles  status
+        British    2026-10-25     25      1005  usable
+        British    2026-12-11     24      1000  usable
+        GMT        2026-03-29     23       995  usable
+        GMT        2026-10-24     24      1000  usable
+        GMT        2026-10-25     25      1005  usable
+        One 01:00  2026-10-25                   hours missing
+
+        """,
+    }
   })
 }
 
@@ -61,7 +108,7 @@ test "a day that's given again as zeros excuses no other, whichever file is firs
     week = dates("2026-06-01", "2026-06-07")
     write_file(
       "week.csv",
-      header + commuter_rows("R", week, 400, is_zero: (date, hour) => date.day == 7 and hour == 8),
+      header + commuter_rows("R", week, 400, is_zero: (day, hour) => day.day == 7 and hour == 8),
     )
     write_file("again.csv", header + rows_with("R", week[5..6], (_, _) => 0))
     expect rows_from("estimate permanent.csv {each("week.csv again.csv", "again.csv week.csv")}")

@@ -113,3 +113,47 @@ test "with --same-days, a permanent counter's strays make no day factor" with sc
     ]
   })
 }
+
+test "zeros add up over directions and midnight, and dead days excuse none" with scenarios {
+  with_tool(() => {
+    may = dates("2026-05-04", "2026-05-07")
+    var rows = rows_with("One,S", may, (_, _) => 6)
+    for name in ["Both,N", "Both,S", "One,N"] {
+      rows += rows_with(name, may, (date, hour) => if date.day == 6 and hour == 3 { 0 } else { 6 })
+    }
+
+    rows += rows_with("Midnight,", may, (date, hour) => match (Int(date.day), hour) {
+      (5, 23) | (6, 0) => 0
+      else => 5
+    })
+
+    rows += rows_with("Rounds,", dates("2026-05-04", "2026-05-08"), (date, hour) => {
+      match (Int(date.day), hour) {
+        (4..=6, 12) => 1
+        (4..=6, _) | (8, 3) => 0
+        else => 20
+      }
+    })
+
+    write_file("dead.csv", direction_header + rows)
+    expect rows_from("days dead.csv") == [
+      "Both,2026-05-04,24,288,usable",
+      "Both,2026-05-05,24,288,usable",
+      "Both,2026-05-06,,,dead counter",
+      "Both,2026-05-07,24,288,usable",
+      "Midnight,2026-05-04,24,120,usable",
+      "Midnight,2026-05-05,,,dead counter",
+      "Midnight,2026-05-06,,,dead counter",
+      "Midnight,2026-05-07,24,120,usable",
+      "One,2026-05-04,24,288,usable",
+      "One,2026-05-05,24,288,usable",
+      "One,2026-05-06,24,282,usable",
+      "One,2026-05-07,24,288,usable",
+      "Rounds,2026-05-04,,,dead counter",
+      "Rounds,2026-05-05,,,dead counter",
+      "Rounds,2026-05-06,,,dead counter",
+      "Rounds,2026-05-07,24,480,usable",
+      "Rounds,2026-05-08,,,dead counter",
+    ]
+  })
+}

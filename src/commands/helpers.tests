@@ -12,6 +12,12 @@ pub const per_thousand: [Int; 24] = [
 
 pub fn three_days() -> List<time.Date> { dates("2026-06-01", "2026-06-03") }
 
+// The first week of each month that begins on a Monday.
+pub fn full_weeks(year: Int = 2026) -> List<time.Date> {
+  dates("{year}-01-01", "{year}-12-31")
+    .filter(date => date.monday().year == year and date.monday().day <= 7)
+}
+
 pub fn is_never_zero(_date: time.Date, _hour: Int) -> Bool { false }
 
 pub fn is_night(_date: time.Date, hour: Int) -> Bool { hour >= 22 or hour < 6 }
@@ -32,6 +38,12 @@ pub fn commuter_rows(
     total = totals.first_where(((day, _)) => day == "{date}")?.1 else daily
     per_thousand[hour] * total * (if hour < 12 { percent.0 } else { percent.1 }) / 100_000
   })
+}
+
+// A road with 24,000 vehicles a day. Against one that's even all day, it has `tenths` of a percent
+// of its traffic out of place.
+pub fn tilted_count(tenths: Int, hour: Int) -> Int {
+  if hour < 12 { 1000 - 2 * tenths } else { 1000 + 2 * tenths }
 }
 
 pub fn write_one_counter() {

@@ -3,7 +3,7 @@ import server/scenarios { CommandResult, run_command, write_file }
 import ../main { with_tool }
 import ../roads { Road, commuter, visitor }
 import ../samples { dates, header, rows_with, whole_year }
-import ./helpers { rows_from, write_three_counters }
+import ./helpers { rows_from, tilted_count, write_three_counters }
 
 test "estimate gives a figure only to a count that matches a group" with scenarios {
   with_tool(() => {
@@ -36,17 +36,10 @@ test "estimate gives a figure only to a count that matches a group" with scenari
 
 test "a short count matches up to the tolerance, which is 12% unless it's given" with scenarios {
   with_tool(() => {
-    // Against a road that's even all day, these have 12% and 12.1% of their traffic out of place.
     week = dates("2026-05-04", "2026-05-10")
     write_file("even.csv", header + rows_with("P", whole_year(), (_, _) => 1000))
-    write_file(
-      "a.csv",
-      header + rows_with("A", week, (_, hour) => if hour < 12 { 760 } else { 1240 }),
-    )
-    write_file(
-      "b.csv",
-      header + rows_with("B", week, (_, hour) => if hour < 12 { 758 } else { 1242 }),
-    )
+    write_file("a.csv", header + rows_with("A", week, (_, hour) => tilted_count(120, hour)))
+    write_file("b.csv", header + rows_with("B", week, (_, hour) => tilted_count(121, hour)))
     matched = ["A,2026,7,0,general,12.0%", "B,2026,7,0,general,12.1%"].map(
       start => "{start},24000,,,no range: one counter in group"
     )

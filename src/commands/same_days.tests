@@ -1,14 +1,8 @@
 // With `--same-days`, a count is scaled by what its group's counters saw on the same dates.
-import time
 import server/scenarios { CommandResult, run_command, write_file }
 import ../main { with_tool }
 import ../samples { dates, header, rows_with, whole_year }
-import ./helpers { commuter_rows, estimates_for, rows_from }
-
-// The first week of each month that begins on a Monday.
-fn full_weeks() -> List<time.Date> {
-  whole_year().filter(date => date.monday().year == 2026 and date.monday().day <= 7)
-}
+import ./helpers { commuter_rows, estimates_for, full_weeks, rows_from }
 
 // A, B and C average 1,000, 2,000 and 4,000, and make one group. D is a group alone.
 fn write_four_counters() {

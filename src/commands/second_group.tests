@@ -1,8 +1,8 @@
 // A count gets no figure if it also fits a second group that gives a very different one.
 import server/scenarios { write_file }
 import ../main { with_tool }
-import ../samples { dates, first_weeks, header }
-import ./helpers { commuter_rows, is_night, rows_from }
+import ../samples { dates, first_weeks, header, rows_with }
+import ./helpers { commuter_rows, estimates_for, full_weeks, is_night, rows_from, tilted_count }
 
 // A and B have the same hours, but from May to July A has under a third of its traffic.
 fn write_roadworks() {
@@ -44,6 +44,36 @@ test "a road gets no figure if it also fits a group that gives a very different 
       "Late June,2026,7,0,0,commuter,0.0%,,,,under 3 shared days",
       "October,2026,7,0,7,commuter,0.0%,824,,,no range: one counter in group",
       "Zeros,2026,7,0,7,commuter,7.5%,,,,suspect zeros: 7.5% of traffic missing",
+    ]
+  })
+}
+
+test "the second group is the closest that disagrees at that time of year" with scenarios {
+  with_tool(() => {
+    // Each is a group alone, and has 2.5 times its usual traffic in its busy months. D is more than
+    // 5.0 points further from these roads than A is.
+    counters: List<(Str, Int, List<Int>)> = [
+      ("A", 0, []),
+      ("B", 50, [2, 6]),
+      ("C", 30, [6, 10]),
+      ("D", 51, [4, 9]),
+    ]
+    var permanent = "", rows = ""
+    for (name, tenths, busy_months) in counters {
+      permanent += rows_with(name, full_weeks(), (date, hour) => {
+        tilted_count(tenths, hour) * (if busy_months.has(date.month) { 5 } else { 2 }) / 2
+      })
+    }
+
+    write_file("permanent.csv", header + permanent)
+    for (name, month) in [("February", "02"), ("June", "06"), ("September", "09")] {
+      rows += rows_with(name, dates("2026-{month}-16", "2026-{month}-18"), (_, _) => 100)
+    }
+
+    expect estimates_for(header + rows, "--tolerance 6") == [
+      "February,2026,3,0,general,0.0%,,,,also fits general 2",
+      "June,2026,3,0,general,0.0%,,,,also fits general 3",
+      "September,2026,3,0,general,0.0%,2400,,,no range: one counter in group",
     ]
   })
 }

@@ -7,6 +7,7 @@ import ./clock { Year }
 import ./counters { Counter }
 import ./day_factors
 import ./days { Site }
+import ./estimates { Basis }
 import ./expansion { Method }
 import ./groups { Group }
 import ./pattern
@@ -137,10 +138,10 @@ fn run(command: Command) -> Sheet {
 
   match command {
     :estimate(permanent, short, options) => {
-      tolerance = options.tolerance
+      (tolerance, method) = (options.tolerance, method_for(options.same_days))
       (year, all) = read_groups(permanent, options.year, tolerance)
-      (counted, method) = (options.counted else year, method_for(options.same_days))
-      reports.estimate_sheet(read_sites(short), counted, all, year, tolerance, method)
+      basis = Basis { groups: all, year, tolerance, method }
+      reports.estimate_sheet(read_sites(short), options.counted else year, basis)
     }
     :groups(permanent, options) => {
       (year, all) = read_groups(permanent, options.year, options.tolerance)

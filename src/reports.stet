@@ -1,16 +1,16 @@
 // What each command prints.
 
+import unicode
 import ./clock { Year }
 import ./counters { Gap }
 import ./day_factors
-import ./days { Day, Flaw, Site }
-import ./expansion { Assignment, Method }
+import ./days { Flaw, Site }
+import ./estimates { Answer, Basis, Estimate }
+import ./expansion { Method }
 import ./groups { Group }
-import ./rivals
 import ./shape { Difference }
-import ./sheet { Sheet, numbers, words }
-import ./suspect_zeros
-import ./trials { Trial, Weekdays }
+import ./sheet { Column, Sheet, numbers, words }
+import ./trials
 
 const weekday_names: [Str; 7] = [
   "Monday", "Tuesday", "Wednesday", "Thursday", "Friday", "Saturday", "Sunday",
@@ -85,146 +85,99 @@ pub fn day_factor_sheet(groups: [Group]) -> Sheet {
   Sheet { columns: [words("date")] + groups.map(group => numbers(group.name)), rows }
 }
 
-// Whether a matched count's aadt, low and high are those that its days allow.
-spec fn shows_figures(
-  cells: [Text],
-  usable: [Day],
-  groups: [Group],
-  own: Size,
-  tolerance: Difference,
-  method: Method,
-) -> Bool {
-  group = groups[own]
-  shared = expansion.shared_days(usable, group, method)
-  cells.size == 4 and {
-    if shared.size < 3
-        or suspect_zeros.is_too_much(suspect_zeros.missing_share(shared, group.pattern), shared)
-        or (any other in 0..groups.size {
-          rivals.also_fits(usable, groups, own, other, tolerance)
-        }) {
-      cells[..3].all(cell => cell == "")
+// The columns of `estimate`.
+table Heading | title: Str   | align: unicode.Align {
+  site        | "site"       | :left
+  year        | "year"       | :right
+  days        | "days"       | :right
+  left_out    | "left out"   | :right
+  shared      | "shared"     | :right
+  group       | "group"      | :left
+  difference  | "difference" | :right
+  aadt        | "aadt"       | :right
+  low         | "low"        | :right
+  high        | "high"       | :right
+  note        | "note"       | :left
+}
+
+fn note_for(answer: Answer, counted: Year, groups: [Group]) -> Text {
+  match answer {
+    :too_few_days => "under {expansion.least_days} usable days in {counted}"
+    :unmatched(_) => "resembles no group"
+    :matched(group, _, scaling) => match scaling.outcome {
+      :too_few_shared_days => "under {expansion.least_days} shared days"
+      :suspect_zeros(share) => "suspect zeros: {share}% of traffic missing"
+      :also_fits(rival) => "also fits {groups[rival].name}"
+      :figure(figure) => if figure.range is none { why_no_range(groups[group]) } else { "" }
+    }
+  }
+}
+
+fn cell_under(heading: Heading, estimate: Estimate, counted: Year, groups: [Group]) -> Text {
+  answer = estimate.answer
+  match heading {
+    :site => estimate.site
+    :year => "{estimate.year}"
+    :days => "{estimate.days}"
+    :left_out => "{estimate.left_out}"
+    :shared => if answer is :matched(_, _, scaling) { "{scaling.shared_days}" } else { "" }
+    :group => match answer {
+      :too_few_days => ""
+      :unmatched(_) => "unmatched"
+      :matched(group, _, _) => groups[group].name
+    }
+    :difference => match answer {
+      :too_few_days => ""
+      :unmatched(difference) | :matched(_, difference, _) => "{difference}%"
+    }
+    :aadt => answer.figure()?.aadt.to_fixed(0) else ""
+    :low => answer.figure()?.range?.low.to_fixed(0) else ""
+    :high => answer.figure()?.range?.high.to_fixed(0) else ""
+    :note => note_for(answer, counted, groups)
+  }
+}
+
+// Whether this row of the sheet has the estimate's site, group and figure. With no figure, it has
+// no range either.
+spec fn shows(sheet: Sheet, row: Int, estimate: Estimate, groups: [Group]) -> Bool {
+  sheet.has_cell(row, "site", estimate.site)
+    and match estimate.answer {
+      :too_few_days => sheet.has_cell(row, "group", "")
+      :unmatched(_) => sheet.has_cell(row, "group", "unmatched")
+      :matched(group, _, _) =>
+        group < groups.size and sheet.has_cell(row, "group", groups[group].name)
+    }
+    and if estimate.answer is :matched(_, _, scaling) and scaling.outcome is :figure(figure) {
+      sheet.has_cell(row, "aadt", figure.aadt.to_fixed(0))
     } else {
-      expansion.scale(shared, group, method) is some(aadt) and cells[0] == aadt.to_fixed(0)
+      sheet.has_cell(row, "aadt", "")
+        and sheet.has_cell(row, "low", "")
+        and sheet.has_cell(row, "high", "")
     }
-  }
 }
 
-// A matched count's aadt, low, high and note.
-fn figures(
-  usable: [Day],
-  shared: [Day],
-  groups: [Group],
-  group: Size,
-  tolerance: Difference,
-  method: Method,
-  edit known_trials: Map<Weekdays, List<Trial>>,
-) -> List<Text> {
-  require group < groups.size
-  proved require shared == expansion.shared_days(usable, groups[group], method)
-  claim shows_figures(result, usable, groups, group, tolerance, method)
-
-  if shared.size < expansion.least_days {
-    return ["", "", "", "under {expansion.least_days} shared days"]
+// `counted` is the year of the short counts.
+pub fn estimate_sheet(sites: [Site], counted: Year, basis: Basis) -> Sheet {
+  claim result.columns.map(column => column.title)
+    == ["site", "year", "days", "left out"]
+      + (if basis.method is :same_days { ["shared"] } else { [] })
+      + ["group", "difference", "aadt", "low", "high", "note"]
+  claim result.rows.size == sites.size
+  claim every at, estimate in estimates.for_sites(sites, counted, basis) {
+    estimate.site == sites[at].name
+      and estimates.is_allowed(estimate.answer, sites[at].days_in(counted), basis)
+      and shows(result, at, estimate, basis.groups)
   }
 
-  if suspect_zeros.find(shared, groups[group].pattern) is some(share) {
-    return ["", "", "", "suspect zeros: {share}% of traffic missing"]
+  headings = Heading.all.filter(heading => heading != :shared or basis.method is :same_days)
+  rows = estimates.for_sites(sites, counted, basis).map(estimate => {
+    headings.map(heading => cell_under(heading, estimate, counted, basis.groups))
+  })
+
+  Sheet {
+    columns: headings.map(heading => Column { title: heading.title, align: heading.align }),
+    rows,
   }
-
-  if rivals.find(usable, groups, group, tolerance) is some(rival) {
-    return ["", "", "", "also fits {groups[rival].name}"]
-  }
-
-  aadt = expansion.scale(shared, groups[group], method) else panic("a shared day has a factor")
-  weekdays = trials.weekdays_of(shared)
-  tried =
-    known_trials.get_or_insert_by(weekdays, () => trials.run(groups, weekdays, tolerance, method))
-  range: List<Text> = if trials.range_for(tried, groups, group) is some(found) {
-    [(aadt * found.low).to_fixed(0), (aadt * found.high).to_fixed(0), ""]
-  } else {
-    ["", "", why_no_range(groups[group])]
-  }
-
-  [aadt.to_fixed(0)] + range
-}
-
-// `--same-days` puts `shared` before it.
-spec fn group_column(method: Method) -> Size {
-  if method is :same_days { 5 } else { 4 }
-}
-
-// Whether a row's group and figures are those that this assignment of these days allows.
-spec fn shows(
-  row: [Text],
-  days: [Day],
-  found: Assignment,
-  groups: [Group],
-  tolerance: Difference,
-  method: Method,
-) -> Bool {
-  at = group_column(method)
-  row.size == at + 6 and match found {
-    :too_few_days => row[at] == "" and row[at + 2..at + 5].all(cell => cell == "")
-    :unmatched(_) => row[at] == "unmatched" and row[at + 2..at + 5].all(cell => cell == "")
-    :matched(group, _) => group < groups.size
-      and row[at] == groups[group].name
-      and shows_figures(row[at + 2..], days, groups, group, tolerance, method)
-  }
-}
-
-// `counted` is the year of the short counts, and `factor_year` that of the groups.
-pub fn estimate_sheet(
-  sites: [Site],
-  counted: Year,
-  groups: [Group],
-  factor_year: Year,
-  tolerance: Difference,
-  method: Method,
-) -> Sheet {
-  claim result.columns[group_column(method)].title == "group"
-    and result.columns[group_column(method) + 2].title == "aadt"
-  claim result.rows.size == sites.size and every at, site in sites {
-    found = expansion.assign(site.days_in(counted), groups.map(group => group.pattern), tolerance)
-    shows(result.rows[at], site.days_in(counted), found, groups, tolerance, method)
-      and result.rows[at][0] == site.name
-  }
-
-  // Day factors have the growth since the factors' year in them, so they take it out of the figure.
-  is_same_days = method is :same_days
-  year = if is_same_days { factor_year } else { counted }
-
-  patterns = groups.map(group => group.pattern)
-  var rows = List<List<Text>>(), known_trials = Map<Weekdays, List<Trial>>()
-  for done, site in sites {
-    invariant rows.size == done and every at in 0..done {
-      days = sites[at].days_in(counted)
-      shows(rows[at], days, expansion.assign(days, patterns, tolerance), groups, tolerance, method)
-        and rows[at][0] == sites[at].name
-    }
-
-    usable = site.days_in(counted)
-    unused = site.days.size + site.left_out.size - usable.size
-    var shared_cell = ""
-    cells: List<Text> = match expansion.assign(usable, patterns, tolerance) {
-      :too_few_days => ["", "", "", "", "", "under {expansion.least_days} usable days in {counted}"]
-      :unmatched(nearest) => ["unmatched", "{nearest}%", "", "", "", "resembles no group"]
-      :matched(group, difference) => {
-        shared = expansion.shared_days(usable, groups[group], method)
-        shared_cell = "{shared.size}"
-        [groups[group].name, "{difference}%"]
-          + figures(usable, shared, groups, group, tolerance, method, edit known_trials)
-      }
-    }
-
-    var row: List<Text> = [site.name, "{year}", "{usable.size}", "{unused}"]
-    if is_same_days { row.push(shared_cell) }
-    rows.push(row + cells)
-  }
-
-  var columns = [words("site")] + ["year", "days", "left out"].map(numbers)
-  if is_same_days { columns.push(numbers("shared")) }
-  columns += [words("group")] + ["difference", "aadt", "low", "high"].map(numbers) + [words("note")]
-  Sheet { columns, rows }
 }
 
 fn why_no_range(group: Group) -> Text {

@@ -2,6 +2,22 @@ import ./groups
 import ./roads { Road, commuter }
 import ./samples { date, dates, site_with }
 
+// The cells that `estimate` prints for each site, by their titles. The factors are those of 2026.
+pub fn printed_rows(
+  sites: [Site],
+  all: [Group],
+  tolerance: Difference = 12,
+  method: Method = :month_and_weekday,
+  counted: Year = 2026,
+) -> List<Map<Text, Text>> {
+  printed = estimate_sheet(sites, counted, Basis { groups: all, year: 2026, tolerance, method })
+  printed.rows.map(cells => {
+    var row = Map<Text, Text>()
+    for at, column in printed.columns { row[column.title] = cells[at] }
+    row
+  })
+}
+
 test "a day that's left out says why" {
   site = site_with(
     "a",
@@ -19,7 +35,7 @@ test "a day that's left out says why" {
 test "three Mondays that are months apart get a figure, but no week can give them a range" {
   all = groups.form_groups([commuter.counter("a"), commuter.counter("b")], 12)
   site = commuter.counted("c", ["2026-02-02", "2026-05-11", "2026-09-07"].map(day => date(day)))
-  expect estimate_sheet([site], 2026, all, 2026, 12, :month_and_weekday).rows[0].join(",")
+  expect printed_rows([site], all)[0].values().join(",")
     == "c,2026,3,0,commuter,0.0%,2081,,,no range: too few trials"
 }
 

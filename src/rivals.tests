@@ -2,7 +2,7 @@ import random
 import ./counters
 import ./expansion { Method }
 import ./groups
-import ./reports
+import ./reports { printed_rows }
 import ./roads { Road, commuter }
 import ./samples { dates, first_weeks, site_with }
 
@@ -23,13 +23,13 @@ test "a counter that roadworks set apart never puts a figure out by over 1.5 tim
   expect all.size == 2
 
   sites = first_weeks().chunks(7).map(week => commuter.counted("road", week))
-  for (method, column) in [(Method.month_and_weekday, 6), (:same_days, 7)] {
-    for row in reports.estimate_sheet(sites, 2026, all, 2026, 12, method).rows {
-      if row[column].to_float() is some(aadt) {
+  for method in Method.all {
+    for row in printed_rows(sites, all, method: method) {
+      if row["aadt"].to_float() is some(aadt) {
         // The figure has been rounded.
         expect truth / 1.5 - 0.5 <= aadt <= truth * 1.5 + 0.5
       } else {
-        expect row[column + 3] == "also fits {all[1].name}"
+        expect row["note"] == "also fits {all[1].name}"
       }
     }
   }
@@ -52,7 +52,7 @@ fn note_for(made: [Made], tolerance: Difference = 12) -> Text {
 
   road = site_with("road", dates("2026-06-01", "2026-06-07"), (_, _) => 100)
   all = groups.form_groups(measured, 0)
-  reports.estimate_sheet([road], 2026, all, 2026, tolerance, :month_and_weekday).rows[0][9]
+  printed_rows([road], all, tolerance)[0]["note"]
 }
 
 const has_a_figure = "no range: one counter in group"
@@ -85,6 +85,6 @@ test "with --same-days, rivals are still judged by month and weekday factors on 
   (last, note) = each(("2026-05-09", has_a_figure), ("2026-05-31", "also fits general 2"))
   counted = dates("2026-04-02", "2026-04-04") + dates("2026-05-08", last)
   road = site_with("road", counted, (_, _) => 10)
-  row = reports.estimate_sheet([road], 2026, all, 2026, 12, :same_days).rows[0]
-  expect (row[4], row[10]) == ("3", note)
+  row = printed_rows([road], all, method: :same_days)[0]
+  expect (row["shared"], row["note"]) == ("3", note)
 }

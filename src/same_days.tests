@@ -3,7 +3,7 @@
 import random
 import ./counters
 import ./groups
-import ./reports
+import ./reports { printed_rows }
 import ./roads { Road, commuter }
 import ./samples { dates, first_weeks, site_with }
 
@@ -38,8 +38,8 @@ test "whatever the days were like, and whichever were lost, a figure is the trut
   })
 
   all = groups.form_groups(members, 12)
-  row = reports.estimate_sheet([road], 2027, all, 2026, 100, :same_days).rows[0]
+  row = printed_rows([road], all, tolerance: 100, method: :same_days, counted: 2027)[0]
   shared = counted.count(day => seen_by[day] > 0)
-  expect row[4] == "{shared}"
-  expect row[7] == if shared < 3 { "" } else { "2081" }
+  expect row["shared"] == "{shared}"
+  expect row["aadt"] == if shared < 3 { "" } else { "2081" }
 }

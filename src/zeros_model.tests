@@ -7,7 +7,7 @@ import ./clock
 import ./counters
 import ./days { Day }
 import ./groups
-import ./reports
+import ./reports { printed_rows }
 import ./roads { Road, commuter }
 import ./samples { date, direction_header, first_weeks, parse, rows_with, site_with }
 
@@ -63,9 +63,9 @@ test "a count loses its figure exactly when the plain model says so" (seed: u64)
       if is_missed { 0 } else { 1 + rng.below(Road { ..commuter, size }.count(day, hour)) }
     })
 
-    row = reports.estimate_sheet([site], 2026, all, 2026, 100, :month_and_weekday).rows[0]
+    row = printed_rows([site], all, tolerance: 100)[0]
     if site.days.size < 3 {
-      expect row[9] == "under 3 usable days in 2026"
+      expect row["note"] == "under 3 usable days in 2026"
       continue
     }
 
@@ -73,9 +73,10 @@ test "a count loses its figure exactly when the plain model says so" (seed: u64)
     total = site.days.sum(day => day.counts.sum())
     if share >= 30 and share * total >= 1000 * 10 * site.days.size {
       note = "suspect zeros: {share / 10}.{share % 10}% of traffic missing"
-      expect row[4] == all[0].name and row[6..].join(",") == ",,,{note}"
+      expect row["group"] == all[0].name and row["note"] == note
+      expect ["aadt", "low", "high"].all(title => row[title] == "")
     } else {
-      expect row[6] != "" and row[9] == "no range: one counter in group"
+      expect row["aadt"] != "" and row["note"] == "no range: one counter in group"
     }
   }
 }
@@ -93,8 +94,8 @@ test "zeros never leave a figure that's low by both 3% and twelve vehicles a day
       if fault.has(hour) { 0 } else { road.count(day, hour) }
     })
 
-    row = reports.estimate_sheet([site], 2026, all, 2026, 12, :month_and_weekday).rows[0]
-    if row[6] == "" { continue }
+    row = printed_rows([site], all)[0]
+    if row["aadt"] == "" { continue }
     truth = road.counted("c", site.days.map(day => day.date)).days.sum(day => day.total())
     lost = truth - site.days.sum(day => day.total())
     expect 100 * lost < 3 * truth or lost < 12 * site.days.size
@@ -119,11 +120,11 @@ test "one direction's zeros cost a figure just when they hide too much of the ro
     })
 
     site = days.screen(parse(direction_header + north + south))[0]
-    row = reports.estimate_sheet([site], 2026, all, 2026, 12, :month_and_weekday).rows[0]
-    if row[4] != all[0].name { continue }
+    row = printed_rows([site], all)[0]
+    if row["group"] != all[0].name { continue }
     truth = road.counted("c", site.days.map(day => day.date)).days.sum(day => day.total())
     lost = truth - site.days.sum(day => day.total())
-    if row[6] == "" {
+    if row["aadt"] == "" {
       expect 10_000 * lost >= 295 * truth and lost >= 9 * site.days.size
     } else {
       expect 100 * lost < 3 * truth or lost < 12 * site.days.size

@@ -3,8 +3,10 @@
 
 import time { Date }
 import ./clock
+import ./day_log { Count, DayLog }
 import ./dead_counter
-import ./readings { Count, DayLog, Directions, Readings }
+import ./readings { Directions, Readings }
+import ./site_log
 import ./strays
 
 pub type Day {
@@ -31,7 +33,7 @@ spec fn is_complete(log: DayLog) -> Bool {
 // `log` is a day of the directions' sum.
 spec fn is_usable(directions: Directions, log: DayLog) -> Bool {
   is_complete(log)
-    and not dead_counter.dead_in_any(directions, readings.add_up(directions)).has(log.date)
+    and not dead_counter.dead_in_any(directions, site_log.add_up(directions)).has(log.date)
 }
 
 spec fn is_copy(day: Day, log: DayLog) -> Bool {
@@ -41,7 +43,7 @@ spec fn is_copy(day: Day, log: DayLog) -> Bool {
 fn zeros_on(directions: Directions, date: Date) -> [Bool; 24] {
   claim every hour in 0..24 {
     result[hour] == any _, logs in directions {
-      logs.get(date) is some(log) and readings.reads_zero(log, hour)
+      logs.get(date) is some(log) and day_log.reads_zero(log, hour)
     }
   }
 
@@ -74,7 +76,7 @@ fn usable_day(directions: Directions, log: DayLog, dead: Set<Date>) -> Day {
 
 // Each day that was logged is used or else listed as left out, and the usable ones are all used.
 spec fn is_screened(site: Site, directions: Directions) -> Bool {
-  logs = readings.add_up(directions)
+  logs = site_log.add_up(directions)
   site.days.size + site.left_out.size == logs.size
     and (every day in site.days { day.has_zero == zeros_on(directions, day.date) })
     and (every day in site.days {
@@ -97,7 +99,7 @@ fn screen_site(name: Str, directions: Directions) -> Site {
   }
 
   var site = Site { name, days: [], left_out: [] }
-  logs = readings.add_up(directions)
+  logs = site_log.add_up(directions)
   dead = dead_counter.dead_in_any(directions, logs)
   dates = logs.keys().sorted()
   for done, date in dates {

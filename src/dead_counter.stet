@@ -4,7 +4,8 @@
 
 import time { Date }
 import ./clock
-import ./readings { Count, DayLog, Directions, SiteLog }
+import ./day_log { Count, DayLog, DayLogs }
+import ./readings { Directions }
 import ./strays
 
 // If 10 vehicles are due, the chance that none comes is about 1 in 22,000.
@@ -28,7 +29,7 @@ table period_of(hour: Int) -> Period {
 spec fn days_between(from: Date, to: Date) -> Int { to.day_number() - from.day_number() }
 
 // Whether the counts on `date` show what's usual on `day`.
-spec fn is_comparable(logs: SiteLog, dead: Set<Date>, day: Date, date: Date) -> Bool {
+spec fn is_comparable(logs: DayLogs, dead: Set<Date>, day: Date, date: Date) -> Bool {
   1 <= days_between(day, date).abs() <= 14
     and (time.weekday_of(day) <= 5) == (time.weekday_of(date) <= 5)
     and not dead.has(date)
@@ -53,7 +54,7 @@ fn counts_at(log: DayLog, hour: Int) -> List<Count> {
 
 // The counts for this hour on the site's other working days or weekend days nearby, apart from
 // those that are already known to be `dead`.
-fn nearby_counts(logs: SiteLog, dead: Set<Date>, log: DayLog, hour: Int) -> List<Count> {
+fn nearby_counts(logs: DayLogs, dead: Set<Date>, log: DayLog, hour: Int) -> List<Count> {
   claim result == range_list(-14, 15).flat_map(offset => {
     date = time.date_of_epoch_day(time.epoch_day(log.date) + offset)
     if is_comparable(logs, dead, log.date, date) { counts_at(logs[date], hour) } else { [] }
@@ -85,7 +86,7 @@ spec fn least_expected(hour: Int, day_total: Int) -> Int {
   if 6 <= hour < 23 { day_total / 200 } else { day_total / 1000 }
 }
 
-fn expected_count(logs: SiteLog, dead: Set<Date>, log: DayLog, slot: Int) -> Size {
+fn expected_count(logs: DayLogs, dead: Set<Date>, log: DayLog, slot: Int) -> Size {
   claim {
     hour = clock.clock_hours(log.date)[slot]
     result
@@ -103,7 +104,7 @@ fn expected_count(logs: SiteLog, dead: Set<Date>, log: DayLog, slot: Int) -> Siz
 }
 
 // For each hour that reads zero, the vehicles that were expected in it. Other hours have none.
-fn silences(logs: SiteLog, dead: Set<Date>, log: DayLog) -> List<Size?> {
+fn silences(logs: DayLogs, dead: Set<Date>, log: DayLog) -> List<Size?> {
   claim result.size == log.slots.size
   claim every slot, hour in result { (hour is not none) == (log.slots[slot] == 0) }
   claim every slot, hour in result {
@@ -115,7 +116,7 @@ fn silences(logs: SiteLog, dead: Set<Date>, log: DayLog) -> List<Size?> {
   })
 }
 
-fn silences_on(logs: SiteLog, dead: Set<Date>, log: DayLog, days_later: Int) -> List<Size?> {
+fn silences_on(logs: DayLogs, dead: Set<Date>, log: DayLog, days_later: Int) -> List<Size?> {
   claim every date, other in logs {
     if days_between(log.date, date) == days_later { result == silences(logs, dead, other) }
   }
@@ -164,7 +165,7 @@ fn has_dead_run(hours: [Size?], start: Int, end: Int) -> Bool {
 }
 
 // Whether the counter was dead for any part of this day, going by the days that aren't in `dead`.
-fn was_dead(logs: SiteLog, dead: Set<Date>, log: DayLog) -> Bool {
+fn was_dead(logs: DayLogs, dead: Set<Date>, log: DayLog) -> Bool {
   claim if log.total() == 0 { result } else if log.slots.all(count => count != 0) { not result }
   claim if not result {
     every from in 0..log.slots.size {
@@ -203,7 +204,7 @@ fn was_dead(logs: SiteLog, dead: Set<Date>, log: DayLog) -> Bool {
 }
 
 // Whether this day is judged dead once some of the other `dead` days, or none, are set aside.
-spec fn has_cause(logs: SiteLog, dead: Set<Date>, date: Date) -> Bool {
+spec fn has_cause(logs: DayLogs, dead: Set<Date>, date: Date) -> Bool {
   logs.get(date) is some(log) and any known: Set<Date> {
     dead.has_all(known) and not known.has(date) and was_dead(logs, known, log)
   }
@@ -214,7 +215,7 @@ spec fn has_cause(logs: SiteLog, dead: Set<Date>, date: Date) -> Bool {
 // `given` are taken to be dead from the start, and those with `only_strays` are found in the first
 // round.
 pub fn dead_dates(
-  logs: SiteLog,
+  logs: DayLogs,
   given: Set<Date> = Set(),
   only_strays: Set<Date> = Set(),
 ) -> Set<Date> {
@@ -247,13 +248,13 @@ pub fn dead_dates(
   }
 }
 
-spec fn has_any_cause(directions: Directions, road: SiteLog, dead: Set<Date>, date: Date) -> Bool {
+spec fn has_any_cause(directions: Directions, road: DayLogs, dead: Set<Date>, date: Date) -> Bool {
   has_cause(road, dead, date) or any _, logs in directions {
     has_cause(logs, dead, date) or strays.has_only_strays(directions, logs, date)
   }
 }
 
-proof fn causes_stay(directions: Directions, road: SiteLog, fewer: Set<Date>, more: Set<Date>) {
+proof fn causes_stay(directions: Directions, road: DayLogs, fewer: Set<Date>, more: Set<Date>) {
   require more.has_all(fewer), every date in fewer { has_any_cause(directions, road, fewer, date) }
   claim every date in fewer { has_any_cause(directions, road, more, date) }
 }
@@ -261,7 +262,7 @@ proof fn causes_stay(directions: Directions, road: SiteLog, fewer: Set<Date>, mo
 // The days on which any of a road's counters was dead. `road` is the sum of the directions. One
 // direction's traffic would hide another's zeros in that, so each is judged alone. The sum is
 // judged too, since zeros in all of them may miss ten vehicles only between them.
-pub fn dead_in_any(directions: Directions, road: SiteLog) -> Set<Date> {
+pub fn dead_in_any(directions: Directions, road: DayLogs) -> Set<Date> {
   proved require directions.size != 1 or identical(road, directions.value_at(0))
   claim directions.size == 1 or result.has_all(dead_dates(road))
   claim every at, only_strays in strays.find(directions) {

@@ -4,6 +4,7 @@ import cli
 import io
 import system
 import ./clock { Year }
+import ./count_file
 import ./counters { Counter }
 import ./day_factors
 import ./days { Site }
@@ -73,7 +74,7 @@ fn read_sites(files: [cli.File]) -> List<Site> {
       fail Failure { exit_code: 2, message: e.unquoted() }
     }
 
-    all.add_csv(text) catch e {
+    count_file.add_rows(edit all, text) catch e {
       fail Failure { exit_code: 1, message: "{file.text()}: line {e.line}: {e.problem}" }
     }
   }

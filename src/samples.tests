@@ -1,6 +1,7 @@
 // Made-up data that the tests share.
 import time { Date }
 import ./clock
+import ./count_file
 import ./days { Site }
 import ./readings { Readings, whole_road }
 
@@ -11,7 +12,7 @@ pub fn dates(first: Str, last: Str) -> List<Date> { date(first).through(date(las
 // The readings in one CSV file.
 pub fn parse(text: Str) -> Readings {
   var all = Readings.new()
-  all.add_csv(text)
+  count_file.add_rows(edit all, text)
   all
 }
 

@@ -2,14 +2,15 @@
 // nearby days are no guide to what's usual, so this goes by the most that its site ever counted.
 
 import time { Date }
-import ./readings { DayLog, Directions, SiteLog }
+import ./day_log { DayLog, DayLogs }
+import ./readings { Directions }
 
 const least_vehicles = 50
 const least_percent = 5
 
 spec fn vehicles_in(log: DayLog) -> Int { log.slots.sum(slot => Int(slot else 0)) }
 
-spec fn vehicles_at(logs: SiteLog, date: Date) -> Int {
+spec fn vehicles_at(logs: DayLogs, date: Date) -> Int {
   claim result >= 0
 
   if logs.get(date) is some(log) { vehicles_in(log) } else { 0 }
@@ -22,7 +23,7 @@ spec fn vehicles_on(directions: Directions, date: Date) -> Int {
 
 // Whether one of the directions has under 50 vehicles on this date, and under 5% of what they all
 // have on some date.
-pub spec fn has_only_strays(directions: Directions, logs: SiteLog, date: Date) -> Bool {
+pub spec fn has_only_strays(directions: Directions, logs: DayLogs, date: Date) -> Bool {
   opaque
 
   claim logs.has(date) or not result
@@ -37,7 +38,7 @@ spec fn is_busiest(vehicles: Int, directions: Directions) -> Bool {
     and (vehicles == 0 or any date: Date { vehicles_on(directions, date) == vehicles })
 }
 
-fn add_days(edit totals: Map<Date, Int>, logs: SiteLog) {
+fn add_days(edit totals: Map<Date, Int>, logs: DayLogs) {
   claim every date: Date {
     (totals.get(date) else 0) == ((old totals).get(date) else 0) + vehicles_at(logs, date)
   }
@@ -71,7 +72,7 @@ fn busiest(directions: Directions) -> Int {
   totals.values().max() else 0
 }
 
-fn dates_in(logs: SiteLog, busiest: Int) -> Set<Date> {
+fn dates_in(logs: DayLogs, busiest: Int) -> Set<Date> {
   claim every date: Date {
     result.has(date)
       == (logs.has(date)

@@ -1,8 +1,6 @@
+import time { Date }
+import ./day_log { day_from }
 import ./samples { date, direction_header, parse }
-
-fn day_from(day: Str, rows: Str) -> DayLog {
-  parse("site,start,count\n{rows}").sites["a"][whole_road][date(day)]
-}
 
 test "columns are found by name, and rows may come in any order" {
   readings = parse(
@@ -17,31 +15,6 @@ test "columns are found by name, and rows may come in any order" {
 test "two other columns may have the same name" {
   readings = parse("site,start,flag,count,{each("flag", "Flag")}\na,2026-05-04 08:00,ok,7,ok\n")
   expect readings.sites["a"][whole_road][date("2026-05-04")].slots[8] == 7
-}
-
-test "a blank count is a missing hour and not a zero" {
-  expect day_from("2026-05-04", "a,2026-05-04 08:00,").slots.all(slot => slot is none)
-  expect day_from("2026-05-04", "a,2026-05-04 08:00,\na,2026-05-04 09:00,7").total() == 7
-}
-
-test "autumn's two 01:00 rows are kept in order, and a third is extra" {
-  rows = "a,2026-10-25 01:00,4\na,2026-10-25 01:00,3\n"
-  day = day_from("2026-10-25", rows)
-  expect day.slots[1] == 4 and day.slots[2] == 3 and not day.has_extra_hour
-  expect day_from("2026-10-25", rows + "a,2026-10-25 01:00,2").has_extra_hour
-}
-
-test "autumn's first 01:00 is the earlier even if it's blank, and the rest are all the later" {
-  (counts, slots): (List<Str>, List<Int?>) =
-    each((["", "3"], [none, 3]), (["4", "3", "9", ""], [4, 9]), (["4", "", "9", "3"], [4, 9]))
-  day = day_from("2026-10-25", counts.map(count => "a,2026-10-25 01:00,{count}\n").join(""))
-  expect day.slots[1] == slots[0] and day.slots[2] == slots[1]
-}
-
-test "a second count for an hour is extra, and so is one for spring's missing hour" {
-  expect day_from("2026-05-04", "a,2026-05-04 08:00,1\na,2026-05-04T07:00Z,1").has_extra_hour
-  expect day_from("2026-03-29", "a,2026-03-29 01:00,0").has_extra_hour
-  expect not day_from("2026-03-29", "a,2026-03-29 01:00,").has_extra_hour
 }
 
 test "a bad row is refused with its line" {
@@ -159,22 +132,6 @@ test "a direction is trimmed and compared as a site is, and a blank one is the w
   expect readings.sites.keys() == ["a", "b"]
   expect readings.sites["a"].keys() == ["N", "n"]
   expect readings.sites["b"].keys() == [whole_road]
-}
-
-fn sum_from(day: Str, rows: Str) -> DayLog {
-  add_up(parse(direction_header + rows).sites["a"])[date(day)]
-}
-
-test "an hour's directions are added up, even past the limit on one row" {
-  rows = ["1", "2", "3"].map(lane => "a,lane {lane},2026-05-04 08:00,1000000\n").join("")
-  expect sum_from("2026-05-04", rows).slots[8] == 3_000_000
-}
-
-test "each direction has its own two 01:00 rows in autumn, however they're interleaved" {
-  order = each(["N,1", "N,2", "S,10", "S,20"], ["N,1", "S,10", "S,20", "N,2"])
-  rows = order.map(row => "a,{row.replace(",", ",2026-10-25 01:00,")}\n").join("")
-  day = sum_from("2026-10-25", rows)
-  expect day.slots[1] == 11 and day.slots[2] == 22 and not day.has_extra_hour
 }
 
 test "the first row that mixes a direction with the whole road is bad, even with no count" {

@@ -9,12 +9,12 @@ test "columns are found by name, and rows may come in any order" {
   )
   expect readings.sites.keys() == ["Pont, Llŷn", "b"]
   day = readings.sites["Pont, Llŷn"][whole_road][date("2026-05-04")]
-  expect day.slots[7] is none and day.slots[8] == 6 and day.slots[9] == 7
+  expect day.slots[7].count() is none and day.slots[8].count() == 6 and day.slots[9].count() == 7
 }
 
 test "two other columns may have the same name" {
   readings = parse("site,start,flag,count,{each("flag", "Flag")}\na,2026-05-04 08:00,ok,7,ok\n")
-  expect readings.sites["a"][whole_road][date("2026-05-04")].slots[8] == 7
+  expect readings.sites["a"][whole_road][date("2026-05-04")].slots[8].count() == 7
 }
 
 test "a bad row is refused with its line" {
@@ -68,7 +68,7 @@ const labelled_by_end = "the start is 24:00, but each time must be when the hour
 test "however a start is written, it's filed under the day and hour that it names, or refused" {
   for hour in 0..24 {
     for start in spellings(hour.zero_pad(2)) {
-      expect day_from("2024-01-24", "a,{start},7").slots[hour] == 7
+      expect day_from("2024-01-24", "a,{start},7").slots[hour].count() == 7
     }
   }
 

@@ -27,7 +27,7 @@ pub data Site { name: Text, days: List<Day>, left_out: List<LeftOut> }
 pub fn Day.total(self) -> Int { @counts.sum() }
 
 spec fn is_complete(log: DayLog) -> Bool {
-  not log.has_extra_hour and every slot in log.slots { slot is not none }
+  not log.has_extra_hour and every slot in log.slots { slot is :counted(_) }
 }
 
 // `log` is a day of the directions' sum.
@@ -37,7 +37,9 @@ spec fn is_usable(directions: Directions, log: DayLog) -> Bool {
 }
 
 spec fn is_copy(day: Day, log: DayLog) -> Bool {
-  day.date == log.date and every at, count in day.counts { log.slots.get(at) == some(some(count)) }
+  day.date == log.date and every at, count in day.counts {
+    log.slots.get(at) is some(:counted(logged)) and logged == count
+  }
 }
 
 fn zeros_on(directions: Directions, date: Date) -> [Bool; 24] {
@@ -62,14 +64,14 @@ fn usable_day(directions: Directions, log: DayLog, dead: Set<Date>) -> Day {
   proved require log.total() > 0 or dead.has(log.date)
   claim succeeds == (is_complete(log) and not dead.has(log.date))
   claim if succeeds {
-    result.date == log.date and every at, count in result.counts { log.slots[at] == count }
+    result.date == log.date and every at, count in result.counts { log.slots[at].count() == count }
   }
 
   claim if succeeds { result.has_zero == zeros_on(directions, log.date) }
 
   if log.has_extra_hour { fail Flaw.extra_hour }
   var counts = List<Count>()
-  for slot in log.slots { counts.push(slot else fail Flaw.missing_hours) }
+  for slot in log.slots { counts.push(slot.count() else fail Flaw.missing_hours) }
   if dead.has(log.date) { fail Flaw.dead_counter }
   Day { date: log.date, counts, has_zero: zeros_on(directions, log.date) }
 }

@@ -34,7 +34,7 @@ spec fn is_comparable(logs: DayLogs, dead: Set<Date>, day: Date, date: Date) -> 
     and (time.weekday_of(day) <= 5) == (time.weekday_of(date) <= 5)
     and not dead.has(date)
     and logs.get(date) is some(other)
-    and other.slots.sum(slot => Int(slot else 0)) > 0
+    and other.slots.sum(slot => Int(slot.count() else 0)) > 0
 }
 
 // The day's counts for this hour of the clock, which it may show twice or not at all.
@@ -42,11 +42,11 @@ fn counts_at(log: DayLog, hour: Int) -> List<Count> {
   claim result
     == range_list(0, log.slots.size)
       .filter(slot => clock.clock_hours(log.date)[slot] == hour)
-      .filter_map(slot => log.slots[slot])
+      .filter_map(slot => log.slots[slot].count())
 
   var counts = List<Count>()
   for slot, shown in clock.clock_hours(log.date) {
-    if shown == hour and log.slots[slot] is some(vehicles) { counts.push(vehicles) }
+    if shown == hour and log.slots[slot] is :counted(vehicles) { counts.push(vehicles) }
   }
 
   counts
@@ -106,13 +106,13 @@ fn expected_count(logs: DayLogs, dead: Set<Date>, log: DayLog, slot: Int) -> Siz
 // For each hour that reads zero, the vehicles that were expected in it. Other hours have none.
 fn silences(logs: DayLogs, dead: Set<Date>, log: DayLog) -> List<Size?> {
   claim result.size == log.slots.size
-  claim every slot, hour in result { (hour is not none) == (log.slots[slot] == 0) }
+  claim every slot, hour in result { (hour is not none) == (log.slots[slot] is :counted(0)) }
   claim every slot, hour in result {
     hour is none or hour == expected_count(logs, dead, log, slot)
   }
 
   List.filled_by(log.slots.size, slot => {
-    if log.slots[slot] == 0 { expected_count(logs, dead, log, slot) } else { none }
+    if log.slots[slot] is :counted(0) { expected_count(logs, dead, log, slot) } else { none }
   })
 }
 
@@ -166,11 +166,16 @@ fn has_dead_run(hours: [Size?], start: Int, end: Int) -> Bool {
 
 // Whether the counter was dead for any part of this day, going by the days that aren't in `dead`.
 fn was_dead(logs: DayLogs, dead: Set<Date>, log: DayLog) -> Bool {
-  claim if log.total() == 0 { result } else if log.slots.all(count => count != 0) { not result }
+  claim if log.total() == 0 {
+    result
+  } else if log.slots.all(slot => slot is not :counted(0)) {
+    not result
+  }
+
   claim if not result {
     every from in 0..log.slots.size {
       every to in from..=log.slots.size {
-        if log.slots[from..to].all(count => count == 0) {
+        if log.slots[from..to].all(slot => slot is :counted(0)) {
           missed_in(silences(logs, dead, log)[from..to]) < 10
         }
       }
@@ -178,14 +183,14 @@ fn was_dead(logs: DayLogs, dead: Set<Date>, log: DayLog) -> Bool {
   }
 
   // In the cases that the first claim leaves open, the runs of zeros decide it.
-  claim if log.total() > 0 and not log.slots.all(count => count != 0) {
+  claim if log.total() > 0 and not log.slots.all(slot => slot is not :counted(0)) {
     before = silences_on(logs, dead, log, -1)
     three_days = before + silences(logs, dead, log) + silences_on(logs, dead, log, 1)
     result == touches_dead_run(three_days, before.size, before.size + log.slots.size)
   }
 
   if log.total() == 0 { return true }
-  if log.slots.all(count => count != 0) { return false }
+  if log.slots.all(slot => slot is not :counted(0)) { return false }
   var hours = silences_on(logs, dead, log, -1)
   start = hours.size
   hours += silences(logs, dead, log) + silences_on(logs, dead, log, 1)
@@ -196,7 +201,9 @@ fn was_dead(logs: DayLogs, dead: Set<Date>, log: DayLog) -> Bool {
 
   prove every from in 0..today.size {
     every to in from + 1..=today.size {
-      if log.slots[from..to].all(count => count == 0) { is_run(hours, start + from, start + to) }
+      if log.slots[from..to].all(slot => slot is :counted(0)) {
+        is_run(hours, start + from, start + to)
+      }
     }
   }
 

@@ -98,7 +98,7 @@ test "a complete day is dead exactly when the plain model says so" (seed: u64) {
   logs = readings.sites["a"][whole_road]
   (found, dead) = (dead_counter.dead_dates(logs), dead_dates(hours, Set()))
   for day, log in logs {
-    if log.slots.all(count => count is not none) {
+    if log.slots.all(slot => slot is :counted(_)) {
       expect (day, found.has(day)) == (day, dead.has(day))
     }
   }

@@ -7,7 +7,11 @@ import ./day_log { Count, DayLog, DayLogs }
 import ./readings { Directions }
 
 spec fn count_at(logs: DayLogs, date: Date, slot: Int) -> Count? {
-  if logs.get(date) is some(log) and 0 <= slot < log.slots.size { log.slots[slot] } else { none }
+  if logs.get(date) is some(log) and 0 <= slot < log.slots.size {
+    log.slots[slot].count()
+  } else {
+    none
+  }
 }
 
 spec fn has_year(logs: DayLogs, year: Int) -> Bool {
@@ -41,7 +45,7 @@ spec fn is_sum_at(sum: Count?, directions: Directions, date: Date, slot: Int) ->
 }
 
 spec fn is_sum(day: DayLog, directions: Directions) -> Bool {
-  (every slot, sum in day.slots { is_sum_at(sum, directions, day.date, slot) })
+  (every slot, sum in day.slots { is_sum_at(sum.count(), directions, day.date, slot) })
     and day.has_extra_hour
       == any _, logs in directions { logs.get(day.date) is some(log) and log.has_extra_hour }
 }
@@ -120,7 +124,7 @@ fn sum_at(directions: Directions, date: Date, slot: Int) -> Count? {
 
   var sum: Count = 0
   for _, logs in directions {
-    if logs.get(date) is some(log) { sum += try log.slots[slot] }
+    if logs.get(date) is some(log) { sum += try log.slots[slot].count() }
   }
 
   sum

@@ -8,7 +8,7 @@ import ./readings { Directions }
 const least_vehicles = 50
 const least_percent = 5
 
-spec fn vehicles_in(log: DayLog) -> Int { log.slots.sum(slot => Int(slot else 0)) }
+spec fn vehicles_in(log: DayLog) -> Int { log.slots.sum(slot => Int(slot.count() else 0)) }
 
 spec fn vehicles_at(logs: DayLogs, date: Date) -> Int {
   claim result >= 0

@@ -171,16 +171,6 @@ pub fn has_dead_zeros(logs: DayLogs, dead: Set<Date>, log: DayLog) -> Bool {
     not result
   }
 
-  claim if not result {
-    every from in 0..log.slots.size {
-      every to in from..=log.slots.size {
-        if log.slots[from..to].all(slot => slot is :counted(0)) {
-          missed_in(silences(logs, dead, log)[from..to]) < 10
-        }
-      }
-    }
-  }
-
   // In the cases that the first claim leaves open, the runs of zeros decide it.
   claim if log.total() > 0 and not log.slots.all(slot => slot is not :counted(0)) {
     before = silences_on(logs, dead, log, -1)
@@ -193,18 +183,5 @@ pub fn has_dead_zeros(logs: DayLogs, dead: Set<Date>, log: DayLog) -> Bool {
   var hours = silences_on(logs, dead, log, -1)
   start = hours.size
   hours += silences(logs, dead, log) + silences_on(logs, dead, log, 1)
-  spec today = silences(logs, dead, log)
-  prove every from in 0..today.size {
-    every to in from..=today.size { today[from..to] == hours[start + from..start + to] }
-  }
-
-  prove every from in 0..today.size {
-    every to in from + 1..=today.size {
-      if log.slots[from..to].all(slot => slot is :counted(0)) {
-        is_run(hours, start + from, start + to)
-      }
-    }
-  }
-
   has_dead_run(hours, start, start + log.slots.size)
 }

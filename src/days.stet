@@ -32,8 +32,7 @@ spec fn is_complete(log: DayLog) -> Bool {
 
 // `log` is a day of the directions' sum.
 spec fn is_usable(directions: Directions, log: DayLog) -> Bool {
-  is_complete(log)
-    and not dead_counter.dead_in_any(directions, site_log.add_up(directions)).has(log.date)
+  is_complete(log) and not dead_counter.dead_in_any(site_log.add_up(directions)).has(log.date)
 }
 
 spec fn is_copy(day: Day, log: DayLog) -> Bool {
@@ -78,7 +77,7 @@ fn usable_day(directions: Directions, log: DayLog, dead: Set<Date>) -> Day {
 
 // Each day that was logged is used or else listed as left out, and the usable ones are all used.
 spec fn is_screened(site: Site, directions: Directions) -> Bool {
-  logs = site_log.add_up(directions)
+  logs = site_log.add_up(directions).road()
   site.days.size + site.left_out.size == logs.size
     and (every day in site.days { day.has_zero == zeros_on(directions, day.date) })
     and (every day in site.days {
@@ -101,8 +100,9 @@ fn screen_site(name: Str, directions: Directions) -> Site {
   }
 
   var site = Site { name, days: [], left_out: [] }
-  logs = site_log.add_up(directions)
-  dead = dead_counter.dead_in_any(directions, logs)
+  logged = site_log.add_up(directions)
+  logs = logged.road()
+  dead = dead_counter.dead_in_any(logged)
   dates = logs.keys().sorted()
   for done, date in dates {
     invariant site.name == name and site.days.size + site.left_out.size == done

@@ -3,7 +3,7 @@
 
 import time { Date }
 import ./day_log { DayLogs }
-import ./readings { Directions }
+import ./site_log { SiteLog }
 import ./strays
 import ./zero_runs { has_dead_zeros }
 
@@ -14,98 +14,99 @@ spec fn has_cause(logs: DayLogs, dead: Set<Date>, date: Date) -> Bool {
   }
 }
 
-// The days on which the counter was dead. Their zeros say nothing about the road, so once some are
-// found the rest are judged again without them, until no more turn up. Those that are
-// `given` are taken to be dead from the start, and those with `only_strays` are found in the first
-// round.
-pub fn dead_dates(
-  logs: DayLogs,
-  given: Set<Date> = Set(),
-  only_strays: Set<Date> = Set(),
-) -> Set<Date> {
-  // A day that passes does so both with the dead days and without them.
+// A dead day's counts say nothing about the road, so the other days are judged again without those
+// that are `known` to be dead, until no more turn up.
+fn judge_again(logs: DayLogs, known: Set<Date>) -> Set<Date> {
+  // A day that passes does so both with the days that turn up and without them.
   claim every date, log in logs {
-    result.has(date) or not (has_dead_zeros(logs, given, log) or has_dead_zeros(logs, result, log))
+    result.has(date) or not (has_dead_zeros(logs, known, log) or has_dead_zeros(logs, result, log))
   }
 
-  claim result.has_all(given)
-  claim every date, _ in logs { result.has(date) or not only_strays.has(date) }
-  claim every date in result {
-    given.has(date) or only_strays.has(date) or has_cause(logs, result, date)
-  }
+  claim result.has_all(known)
+  claim every date in result { known.has(date) or has_cause(logs, result, date) }
 
-  var dead = copy given
+  var dead = copy known
   loop {
-    invariant identical(dead, given)
-      or every date, log in logs { dead.has(date) or not has_dead_zeros(logs, given, log) }
-    invariant dead.has_all(given)
-    invariant every date in dead {
-      given.has(date) or only_strays.has(date) or has_cause(logs, dead, date)
-    }
+    invariant identical(dead, known)
+      or every date, log in logs { dead.has(date) or not has_dead_zeros(logs, known, log) }
+    invariant dead.has_all(known)
+    invariant every date in dead { known.has(date) or has_cause(logs, dead, date) }
 
-    found = logs.keys().filter(date => {
-      not dead.has(date) and (only_strays.has(date) or has_dead_zeros(logs, dead, logs[date]))
-    })
-
+    found =
+      logs.keys().filter(date => not dead.has(date) and has_dead_zeros(logs, dead, logs[date]))
     if found.is_empty() { return dead }
     dead.extend(found)
   }
 }
 
-spec fn has_any_cause(directions: Directions, road: DayLogs, dead: Set<Date>, date: Date) -> Bool {
-  has_cause(road, dead, date) or any _, logs in directions {
-    has_cause(logs, dead, date) or strays.has_only_strays(directions, logs, date)
+// The days on which one counter was dead, going by its own days alone. Zeros are first judged with
+// no day set aside, not even one of strays. Setting a day aside can lower a median, and so could
+// excuse zeros that are dead beside all of the days.
+pub fn dead_alone(logs: DayLogs, stray_dates: Set<Date>) -> Set<Date> {
+  // A day that passes does so both with the dead days and without them.
+  claim every date, log in logs {
+    result.has(date) or not (has_dead_zeros(logs, Set(), log) or has_dead_zeros(logs, result, log))
+  }
+
+  claim every date, _ in logs { result.has(date) or not stray_dates.has(date) }
+  claim every date in result { stray_dates.has(date) or has_cause(logs, result, date) }
+
+  found = Set.of(logs.keys().filter(date => {
+    stray_dates.has(date) or has_dead_zeros(logs, Set(), logs[date])
+  }))
+
+  if found.is_empty() { found } else { judge_again(logs, found) }
+}
+
+spec fn has_any_cause(site: SiteLog, dead: Set<Date>, date: Date) -> Bool {
+  has_cause(site.road(), dead, date) or any _, logs in site.directions {
+    has_cause(logs, dead, date) or strays.has_only_strays(site.directions, logs, date)
   }
 }
 
-proof fn causes_stay(directions: Directions, road: DayLogs, fewer: Set<Date>, more: Set<Date>) {
-  require more.has_all(fewer), every date in fewer { has_any_cause(directions, road, fewer, date) }
-  claim every date in fewer { has_any_cause(directions, road, more, date) }
+proof fn causes_stay(site: SiteLog, fewer: Set<Date>, more: Set<Date>) {
+  require more.has_all(fewer), every date in fewer { has_any_cause(site, fewer, date) }
+  claim every date in fewer { has_any_cause(site, more, date) }
 }
 
-// The days on which any of a road's counters was dead. `road` is the sum of the directions. One
-// direction's traffic would hide another's zeros in that, so each is judged alone. The sum is
-// judged too, since zeros in all of them may miss ten vehicles only between them.
-pub fn dead_in_any(directions: Directions, road: DayLogs) -> Set<Date> {
-  proved require directions.size != 1 or identical(road, directions.value_at(0))
-  claim directions.size == 1 or result.has_all(dead_dates(road))
-  claim every at, only_strays in strays.find(directions) {
-    if dead_dates(directions.value_at(at), Set(), only_strays) returns own { result.has_all(own) }
+// The days on which any of a site's counters was dead. One direction's traffic would hide another's
+// zeros in their sum, so each is judged alone. The sum is judged too, since zeros in all of them
+// may miss ten vehicles only between them.
+pub fn dead_in_any(site: SiteLog) -> Set<Date> {
+  claim if site.sum is some(sum) { result.has_all(dead_alone(sum, Set())) }
+  claim every name, logs in site.directions {
+    if dead_alone(logs, strays.find(site.directions)[name]) returns own { result.has_all(own) }
   }
 
-  claim every _, logs in directions {
+  claim every _, logs in site.directions {
     every date: Date {
-      result.has(date) or not strays.has_only_strays(directions, logs, date)
+      result.has(date) or not strays.has_only_strays(site.directions, logs, date)
     }
   }
 
-  claim every date, log in road { result.has(date) or not has_dead_zeros(road, result, log) }
-  claim every date in result { has_any_cause(directions, road, result, date) }
+  claim every date, log in site.road() {
+    result.has(date) or not has_dead_zeros(site.road(), result, log)
+  }
 
-  all_strays = strays.find(directions)
-  if directions.size == 1 { return dead_dates(road, only_strays: all_strays[0]) }
-  var dead = dead_dates(road)
-  spec by_sum = dead
-  for done, only_strays in all_strays {
-    invariant dead.has_all(by_sum)
-    invariant every at in 0..done { dead.has_all(all_strays[at]) }
-    invariant every at in 0..done {
-      if dead_dates(directions.value_at(at), Set(), all_strays[at]) returns own {
-        dead.has_all(own)
-      }
-    }
+  claim every date in result { has_any_cause(site, result, date) }
 
-    invariant every date in dead { has_any_cause(directions, road, dead, date) }
+  stray_dates = strays.find(site.directions)
+  var dead = Set<Date>()
+  for name, logs in site.directions {
+    invariant every date in dead { has_any_cause(site, dead, date) }
 
-    own = dead_dates(directions.value_at(done), only_strays: only_strays)
+    own = dead_alone(logs, stray_dates[name])
     spec before = dead
     dead.add_all(own)
-    proof causes_stay(directions, road, before, dead)
-    proof causes_stay(directions, road, own, dead)
+    proof causes_stay(site, before, dead)
+    proof causes_stay(site, own, dead)
   }
 
+  sum = site.sum else return dead
+  dead.add_all(dead_alone(sum, Set()))
+
   // A dead direction has lowered the sum on its days, which mustn't pass for what's usual.
-  all = dead_dates(road, dead)
-  proof causes_stay(directions, road, dead, all)
+  all = judge_again(sum, dead)
+  proof causes_stay(site, dead, all)
   all
 }

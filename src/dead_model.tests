@@ -1,6 +1,6 @@
 // Compares the days that are judged dead with a plain reading of the rules in NOTES.md. The model
 // lays all of a site's hours end to end, so midnight is nothing special to it. It shares no code
-// with dead_counter.stet, and must stay that way.
+// with dead_counter.stet, zero_runs.stet or strays.stet, and must stay that way.
 import random
 import time { Date }
 import ./clock
@@ -96,7 +96,7 @@ test "a complete day is dead exactly when the plain model says so" (seed: u64) {
   })
 
   logs = readings.sites["a"][whole_road]
-  (found, dead) = (dead_counter.dead_dates(logs), dead_dates(hours, Set()))
+  (found, dead) = (dead_counter.dead_alone(logs, Set()), dead_dates(hours, Set()))
   for day, log in logs {
     if log.slots.all(slot => slot is :counted(_)) {
       expect (day, found.has(day)) == (day, dead.has(day))

@@ -6,6 +6,18 @@ import ./clock
 import ./day_log { Count, DayLog, DayLogs }
 import ./readings { Directions }
 
+pub type SiteLog {
+  pub readonly directions: read Directions,
+  // A site with one direction has nothing to add up.
+  pub readonly sum: DayLogs?,
+}
+  claim (@sum is none) == (@directions.size == 1)
+
+// The days of the road as a whole.
+pub fn SiteLog.road(self) -> read DayLogs {
+  if @sum is some(sum) { sum } else { @directions.value_at(0) }
+}
+
 spec fn count_at(logs: DayLogs, date: Date, slot: Int) -> Count? {
   if logs.get(date) is some(log) and 0 <= slot < log.slots.size {
     log.slots[slot].count()
@@ -142,26 +154,25 @@ fn sum_on(directions: Directions, date: Date, has_directions: Bool) -> DayLog {
   DayLog.of_counts(date, counts, has_extra_hour)
 }
 
-// The whole road, on each date that any of its directions has.
-pub fn add_up(directions: Directions) -> DayLogs {
+// The road has each date that any of its directions has.
+pub fn add_up(directions: Directions) -> SiteLog {
   proved require readings.is_filed_by_date(directions)
-  claim every date, day in result { day.date == date and is_sum(day, directions) }
+  claim identical(result.directions, directions)
+  claim every date, day in result.road() { day.date == date and is_sum(day, directions) }
   claim every date: Date {
-    result.has(date) == any _, logs in directions { logs.has(date) }
+    result.road().has(date) == any _, logs in directions { logs.has(date) }
   }
 
-  claim directions.size != 1 or identical(result, directions.value_at(0))
-
-  if directions.size == 1 { return directions.value_at(0) }
+  if directions.size == 1 { return SiteLog { directions, sum: none } }
   by_year = count_by_year(directions)
-  var road = DayLogs()
+  var sum = DayLogs()
   for _, logs in directions {
     for date, _ in logs {
-      if not road.has(date) {
-        road[date] = sum_on(directions, date, has_enough_directions(directions, by_year, date))
+      if not sum.has(date) {
+        sum[date] = sum_on(directions, date, has_enough_directions(directions, by_year, date))
       }
     }
   }
 
-  road
+  SiteLog { directions, sum }
 }

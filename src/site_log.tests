@@ -1,7 +1,7 @@
 import ./samples { date, direction_header, parse }
 
 fn sum_from(day: Str, rows: Str) -> DayLog {
-  add_up(parse(direction_header + rows).sites["a"])[date(day)]
+  add_up(parse(direction_header + rows).sites["a"]).road()[date(day)]
 }
 
 test "an hour's directions are added up, even past the limit on one row" {

@@ -86,14 +86,13 @@ fn dates_in(logs: DayLogs, busiest: Int) -> Set<Date> {
   }))
 }
 
-// For each direction in turn, the dates on which it has only strays.
-pub fn find(directions: Directions) -> List<Set<Date>> {
-  claim result.size == directions.size and every at, dates in result {
-    every date: Date {
-      dates.has(date) == has_only_strays(directions, directions.value_at(at), date)
-    }
+// The dates on which each direction has only strays, by its name.
+pub fn find(directions: Directions) -> Map<Text, Set<Date>> {
+  claim every name, logs in directions {
+    result.get(name) is some(dates)
+      and every date: Date { dates.has(date) == has_only_strays(directions, logs, date) }
   }
 
   most = busiest(directions)
-  List.filled_by(directions.size, at => dates_in(directions.value_at(at), most))
+  Map.of(directions.keys(), name => (name, dates_in(directions[name], most)))
 }

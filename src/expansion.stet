@@ -48,12 +48,16 @@ pub fn shared_days(days: [Day], group: Group, method: Method) -> List<Day> {
 
 // Dividing one sum by another keeps a day with little traffic from swaying the result. There's no
 // result if any of the days has no factor.
+pub fn scale_by(days: [Day], factor_on: fn(Date) -> F64?) -> F64? {
+  var factors = 0.0
+  for day in days { factors += try factor_on(day.date) }
+  F64(days.sum(day => day.total())) / factors
+}
+
 pub fn scale(days: [Day], group: Group, method: Method) -> F64? {
   claim (result is not none) == days.all(day => can_scale(day, group, method))
 
-  var factors = 0.0
-  for day in days { factors += try factor(group, day.date, method) }
-  F64(days.sum(day => day.total())) / factors
+  scale_by(days, date => factor(group, date, method))
 }
 
 pub fn assign(days: [Day], patterns: [Pattern], tolerance: Difference) -> Assignment {

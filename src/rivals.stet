@@ -9,9 +9,12 @@ import ./shape { Difference }
 
 const margin: Difference = 5
 
-// This ignores `--same-days`, since another group's counters needn't have the count's days.
+// This ignores `--same-days`, since another group's counters needn't have the count's days. It
+// can't call `expansion.scale` for that, because main's `run` claims that every factor there is of
+// the kind that the user chose.
 fn figure(days: [Day], group: Group) -> F64 {
-  F64(days.sum(day => day.total())) / days.sum(day => group.pattern.factor(day.date))
+  expansion.scale_by(days, date => group.pattern.factor(date))
+    else panic("every date has a month and a weekday")
 }
 
 // Whether one group's figure is over 1.5 times the other's.

@@ -31,7 +31,10 @@ pub fn clock_hours(date: Date) -> List<time.Hour> {
   List.filled_by(size, slot => wales.to_local(wales.start_of_day(date) + 1h * slot).time.hour)
 }
 
-pub fn is_weekend(date: Date) -> Bool { date.weekday() >= 6 }
+// Monday is 1, as in a Date.
+pub fn is_weekend_day(weekday: Int) -> Bool { weekday >= 6 }
+
+pub fn is_weekend(date: Date) -> Bool { is_weekend_day(date.weekday()) }
 
 fn slot_of(date: Date, moment: Moment) -> Int {
   (moment - wales.start_of_day(date)).seconds() / 3600

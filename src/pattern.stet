@@ -1,6 +1,7 @@
 // How a road's traffic varies by month, weekday and hour, apart from how busy the road is.
 
 import time { Date }
+import ./clock
 import ./shape { Difference, Shape }
 
 // A kind of day is a weekday in a month, such as a Tuesday in May.
@@ -8,10 +9,16 @@ pub const kinds_of_day = 12 * 7
 pub type Kind = Int where 0 <= it < kinds_of_day
 
 pub fn kind_of(date: Date) -> Kind {
-  claim result / 7 + 1 == date.month and result % 7 + 1 == date.weekday()
+  claim month_of(result) == date.month and weekday_of(result) == date.weekday()
 
   (date.month - 1) * 7 + date.weekday() - 1
 }
+
+// January and Monday are 1, as in a Date.
+pub fn month_of(kind: Kind) -> Int { kind / 7 + 1 }
+pub fn weekday_of(kind: Kind) -> Int { kind % 7 + 1 }
+
+fn is_weekend(kind: Kind) -> Bool { clock.is_weekend_day(weekday_of(kind)) }
 
 // Every number is a multiple of the annual average day's traffic.
 pub type Pattern {
@@ -27,8 +34,8 @@ pub fn Pattern.new(take hours: List<[F64; 24]>) -> Pattern {
 
   var month_factors = List.filled(12, 0.0), weekday_sums = List.filled(7, 0.0)
   for kind, day in hours {
-    month_factors[kind / 7] += day.sum() / 7.0
-    weekday_sums[kind % 7] += day.sum()
+    month_factors[month_of(kind) - 1] += day.sum() / 7.0
+    weekday_sums[weekday_of(kind) - 1] += day.sum()
   }
 
   weekday_factors = weekday_sums.map(sum => sum / month_factors.sum())
@@ -61,7 +68,7 @@ pub fn mean(patterns: [Pattern]) -> Pattern {
 pub fn Pattern.shape_on(self, kinds: [Kind]) -> Shape {
   var expected = Shape.new()
   for kind in kinds {
-    for hour, level in @hours[kind] { expected.add(kind % 7 >= 5, hour, level) }
+    for hour, level in @hours[kind] { expected.add(is_weekend(kind), hour, level) }
   }
 
   expected
@@ -77,7 +84,7 @@ pub fn Pattern.difference(self, other: Pattern) -> Difference {
 fn Pattern.on_working_days(self, hour: Int) -> F64 {
   var level = 0.0
   for kind, day in @hours {
-    if kind % 7 < 5 { level += day[hour] }
+    if not is_weekend(kind) { level += day[hour] }
   }
 
   level
@@ -90,11 +97,19 @@ fn Pattern.has_rush_hours(self) -> Bool {
   min(morning, evening) >= 1.2 * midday
 }
 
+fn Pattern.weekend_factor(self) -> F64 {
+  var sum = 0.0
+  for at, factor in @weekday_factors {
+    if clock.is_weekend_day(at + 1) { sum += factor }
+  }
+
+  sum / 2.0
+}
+
 // This is only a label, and no figure depends on it.
 pub fn Pattern.description(self) -> Text {
   july_and_august = @month_factors[6..8].sum() / 2.0
-  weekend = @weekday_factors[5..].sum() / 2.0
   if july_and_august >= 1.25 { return "summer visitor" }
-  if weekend >= 1.1 { return "weekend leisure" }
+  if @weekend_factor() >= 1.1 { return "weekend leisure" }
   if @has_rush_hours() { "commuter" } else { "general" }
 }

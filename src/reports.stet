@@ -8,6 +8,7 @@ import ./days { Flaw, Site }
 import ./estimates { Answer, Basis, Estimate }
 import ./expansion { Method }
 import ./groups { Group }
+import ./pattern
 import ./shape { Difference }
 import ./sheet { Column, Sheet, numbers, words }
 import ./trials
@@ -47,7 +48,8 @@ pub fn day_sheet(sites: [Site]) -> Sheet {
 }
 
 pub fn describe_gap(site: Site, year: Year, gap: Gap) -> Text {
-  (weekday, month) = (weekday_names[gap.kind % 7], month_names[gap.kind / 7])
+  weekday = weekday_names[pattern.weekday_of(gap.kind) - 1]
+  month = month_names[pattern.month_of(gap.kind) - 1]
   "{site.name} is left out, as it has no usable {weekday} in {month} {year}"
 }
 

@@ -64,7 +64,7 @@ pub fn measure(site: Site, year: Year) -> Counter {
   annual_average = dates.sum(date => means[kind_of(date)].sum()) / F64(dates.size)
   var hourly = means
   for edit hours in hourly {
-    for edit level in hours { level /= annual_average }
+    for edit traffic in hours { traffic /= annual_average }
   }
 
   levels = Frozen.of(Map.of(site.days, day => (day.date, F64(day.total()) / annual_average)))

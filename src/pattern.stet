@@ -57,7 +57,7 @@ pub fn mean(patterns: [Pattern]) -> Pattern {
   var hours = List.filled(kinds_of_day, [0.0; 24])
   for each in patterns {
     for kind, day in each.hours {
-      for hour, level in day { hours[kind][hour] += level / F64(patterns.size) }
+      for hour, traffic in day { hours[kind][hour] += traffic / F64(patterns.size) }
     }
   }
 
@@ -68,7 +68,7 @@ pub fn mean(patterns: [Pattern]) -> Pattern {
 pub fn Pattern.shape_on(self, kinds: [Kind]) -> Shape {
   var expected = Shape.new()
   for kind in kinds {
-    for hour, level in @hours[kind] { expected.add(is_weekend(kind), hour, level) }
+    for hour, traffic in @hours[kind] { expected.add(is_weekend(kind), hour, traffic) }
   }
 
   expected
@@ -82,12 +82,12 @@ pub fn Pattern.difference(self, other: Pattern) -> Difference {
 }
 
 fn Pattern.on_working_days(self, hour: Int) -> F64 {
-  var level = 0.0
+  var traffic = 0.0
   for kind, day in @hours {
-    if not is_weekend(kind) { level += day[hour] }
+    if not is_weekend(kind) { traffic += day[hour] }
   }
 
-  level
+  traffic
 }
 
 fn Pattern.has_rush_hours(self) -> Bool {

@@ -1,9 +1,9 @@
-// A pattern with `level(month, weekday, hour)` in each hour. January and Monday are 1.
-fn pattern_with(level: fn(Int, Int, Int) -> F64) -> Pattern {
+// A pattern with `traffic(month, weekday, hour)` in each hour. January and Monday are 1.
+fn pattern_with(traffic: fn(Int, Int, Int) -> F64) -> Pattern {
   var hours = List.filled(kinds_of_day, [0.0; 24])
   for kind in 0..kinds_of_day {
     for hour in 0..24 {
-      hours[kind][hour] = level(kind / 7 + 1, kind % 7 + 1, hour) / 24.0
+      hours[kind][hour] = traffic(kind / 7 + 1, kind % 7 + 1, hour) / 24.0
     }
   }
 

@@ -10,14 +10,15 @@ import ./shape { Difference }
 const least_share: Difference = 3
 const least_daily_vehicles = 10
 
-// What was counted in each hour of the clock, on the scale of the group's `levels`. The hours in
-// which no direction read zero set that scale. Autumn's two 01:00s count as one, by their mean.
-fn counted_levels(day: Day, levels: [F64; 24]) -> [F64; 24] {
+// What was counted in each hour of the clock, on the scale of the group's `usual` traffic. The
+// hours in which no direction read zero set that scale. Autumn's two 01:00s count as one, by their
+// mean.
+fn counted_traffic(day: Day, usual: [F64; 24]) -> [F64; 24] {
   hours = clock.clock_hours(day.date)
-  var clear_level = 0.0, clear_vehicles = 0
+  var clear_usual = 0.0, clear_vehicles = 0
   for slot, hour in hours {
     if not day.has_zero[hour] {
-      clear_level += levels[hour]
+      clear_usual += usual[hour]
       clear_vehicles += day.counts[slot]
     }
   }
@@ -26,7 +27,7 @@ fn counted_levels(day: Day, levels: [F64; 24]) -> [F64; 24] {
   if clear_vehicles == 0 { return counted }
   for slot, hour in hours {
     times_shown = hours.count(other => other == hour)
-    counted[hour] += F64(day.counts[slot]) / F64(times_shown) * clear_level / F64(clear_vehicles)
+    counted[hour] += F64(day.counts[slot]) / F64(times_shown) * clear_usual / F64(clear_vehicles)
   }
 
   counted
@@ -38,11 +39,11 @@ fn counted_levels(day: Day, levels: [F64; 24]) -> [F64; 24] {
 pub fn missing_share(days: [Day], group: Pattern) -> Difference {
   var missing = 0.0, all = 0.0
   for day in days {
-    levels = group.hours_on(day.date)
-    counted = counted_levels(day, levels)
-    for hour, level in levels {
-      all += level
-      if day.has_zero[hour] { missing += max(level - counted[hour], 0.0) }
+    usual = group.hours_on(day.date)
+    counted = counted_traffic(day, usual)
+    for hour, traffic in usual {
+      all += traffic
+      if day.has_zero[hour] { missing += max(traffic - counted[hour], 0.0) }
     }
   }
 

@@ -70,14 +70,14 @@ def shape(days):
 
 
 class Pattern:
-    def __init__(self, levels):
-        self.levels = levels
-        self.months = {m: sum(sum(levels[m, w]) for w in WEEKDAYS) / 7 for m in MONTHS}
-        self.weekdays = [sum(sum(levels[m, w]) for m in MONTHS) / sum(self.months.values())
+    def __init__(self, hours):
+        self.hours = hours
+        self.months = {m: sum(sum(hours[m, w]) for w in WEEKDAYS) / 7 for m in MONTHS}
+        self.weekdays = [sum(sum(hours[m, w]) for m in MONTHS) / sum(self.months.values())
                          for w in WEEKDAYS]
 
     def difference(self, other):
-        return max(difference(shape(self.levels.items()), shape(other.levels.items())),
+        return max(difference(shape(self.hours.items()), shape(other.hours.items())),
                    difference(self.months.values(), other.months.values()))
 
 
@@ -87,7 +87,7 @@ class Counter:
         means = {k: mean_hours([days[day] for day in days if kind(day) == k]) for k in KINDS}
         self.name, self.days = name, days
         self.aadt = statistics.fmean(sum(means[kind(day)]) for day in YEAR)
-        self.pattern = Pattern({k: [level / self.aadt for level in means[k]] for k in KINDS})
+        self.pattern = Pattern({k: [traffic / self.aadt for traffic in means[k]] for k in KINDS})
         self.levels = {day: sum(hours) / self.aadt for day, hours in all_days.items()}
 
 
@@ -104,7 +104,7 @@ def scale_by_days(days, factors):
 
 @functools.cache
 def mean_pattern(members):
-    return Pattern({k: mean_hours([each.pattern.levels[k] for each in members]) for k in KINDS})
+    return Pattern({k: mean_hours([each.pattern.hours[k] for each in members]) for k in KINDS})
 
 
 def form_groups(counters, tolerance):
@@ -122,7 +122,7 @@ def expand(days, patterns, tolerance):
     """The closest group, or None if it's too far, with its difference and its AADT."""
     seen = shape([(kind(day), hours) for day, hours in days.items()])
     apart, group = min(
-        (difference(seen, shape([(kind(day), pattern.levels[kind(day)]) for day in days])), group)
+        (difference(seen, shape([(kind(day), pattern.hours[kind(day)]) for day in days])), group)
         for group, pattern in patterns.items())
     factors = sum(patterns[group].months[day.month] * patterns[group].weekdays[day.weekday()]
                   for day in days)
@@ -133,12 +133,12 @@ def zeros_note(days, pattern):
     """The note for a count whose zeros hide too much of its group's traffic, or else None."""
     missing = 0
     for day, hours in days.items():
-        levels, clear = pattern.levels[kind(day)], set(HOURS) - set(hours.zeros)
+        usual, clear = pattern.hours[kind(day)], set(HOURS) - set(hours.zeros)
         vehicles = sum(hours[hour] for hour in clear)
-        scale = vehicles and sum(levels[hour] * hours.shown[hour] for hour in clear) / vehicles
-        missing += sum(max(levels[hour] - scale * hours[hour] / hours.shown[hour], 0)
+        scale = vehicles and sum(usual[hour] * hours.shown[hour] for hour in clear) / vehicles
+        missing += sum(max(usual[hour] - scale * hours[hour] / hours.shown[hour], 0)
                        for hour in hours.zeros)
-    tenths = round(1000 * missing / sum(sum(pattern.levels[kind(day)]) for day in days))
+    tenths = round(1000 * missing / sum(sum(pattern.hours[kind(day)]) for day in days))
     if tenths >= 30 and tenths * sum(map(sum, days.values())) >= 1000 * 10 * len(days):
         return f"suspect zeros: {tenths / 10}% of traffic missing"
 

@@ -12,7 +12,7 @@ import random
 import statistics
 import subprocess
 import sys
-from collections import defaultdict
+from collections import defaultdict, namedtuple
 from datetime import date, timedelta
 from pathlib import Path
 
@@ -115,7 +115,7 @@ def form_groups(counters, tolerance):
         both = [each for each in counters if each in group_of[a] + group_of[b]]
         if all(apart[pair] <= tolerance for pair in itertools.combinations(both, 2)):
             group_of.update({each: both for each in both})
-    return [tuple(group_of[each]) for each in counters if group_of[each][0] is each]
+    return tuple(tuple(group_of[each]) for each in counters if group_of[each][0] is each)
 
 
 def expand(days, patterns, tolerance):
@@ -154,8 +154,10 @@ def rival_note(days, patterns, group, names, tolerance):
         return f"also fits {names[min(rivals)[1]]}"
 
 
+@functools.cache
 def run_trials(groups, weekdays, tolerance, same_days):
     """Each trial's own group, the group that it was assigned to, and truth over estimate."""
+    trials = []
     for own, members in enumerate(groups):
         for counter in members:
             rest = [tuple(each for each in group if each is not counter) for group in groups]
@@ -172,7 +174,8 @@ def run_trials(groups, weekdays, tolerance, same_days):
                         if any(day not in factors[found] for day in week):
                             continue
                         estimate = scale_by_days(week, factors[found])
-                    yield own, found, counter.aadt / estimate
+                    trials.append((own, found, counter.aadt / estimate))
+    return trials
 
 
 def error_range(trials, groups, group):
@@ -183,183 +186,195 @@ def error_range(trials, groups, group):
     return [min(cuts[0], 1), max(cuts[-1], 1)]
 
 
-def expect(row, titles, cells):
-    """Cells that aren't given have to be blank."""
-    expected = dict(itertools.zip_longest(titles, map(str, cells), fillvalue=""))
-    assert {title: row[title] for title in titles} == expected, (row, expected)
-
-
-def compare_errors(groups, tolerance, options):
-    weekly = list(run_trials(groups, WEEKDAYS, tolerance, "--same-days" in options))
-    for row, at in zip(run("errors", *options), range(len(groups)), strict=True):
-        went_to = [found for own, found, _ in weekly if own == at]
-        elsewhere = sum(found not in (at, None) for found in went_to)
-        cells = [len(groups[at]), len(went_to), went_to.count(at), elsewhere, went_to.count(None)]
-        cells += [f"{end - 1:+.1%}" if abs(end - 1) >= 0.0005 else "0.0%"
-                  for end in error_range(weekly, groups, at)]
-        titles = ["counters", "weeks", "own group", "other group", "unmatched", "low", "high"]
-        expect(row, titles, cells)
-    return weekly
-
-
-def compare(counters, roads, tolerance):
-    options = ["permanent.csv", "--tolerance", str(tolerance)]
-    groups = form_groups(counters, tolerance)
+def estimate_cells(days, groups, names, tolerance, same_days):
+    """A count's cells, by title. It has a note only if it's matched and yet gets no figure."""
+    if len(days) < 3:
+        return {}
     patterns = dict(enumerate(map(mean_pattern, groups)))
-    factors = run("factors", *options)
-    names = list(factors[0])[1:]
-    assert len(names) == len(groups), (names, groups)
-    for name, pattern in zip(names, patterns.values()):
+    group, apart, aadt = expand(days, patterns, tolerance)
+    if group is None:
+        return {"group": "unmatched", "difference": f"{apart}%"}
+
+    cells, shared = {"group": names[group], "difference": f"{apart}%"}, days
+    if same_days:
+        shared = {day: hours for day, hours in days.items() if day in day_factors(groups[group])}
+        cells["shared"] = len(shared)
+    note = "under 3 shared days" if len(shared) < 3 else zeros_note(shared, patterns[group])
+    if note := note or rival_note(days, patterns, group, names, tolerance):
+        return cells | {"note": note}
+
+    if same_days:
+        aadt = scale_by_days(shared, day_factors(groups[group]))
+    trials = run_trials(groups, frozenset(day.weekday() for day in shared), tolerance, same_days)
+    multiples = zip(["aadt", "low", "high"], [1, *error_range(trials, groups, group)])
+    return cells | {title: round(aadt * by) for title, by in multiples}
+
+
+def expect(row, cells, skipped=()):
+    """Cells that aren't given have to be blank, unless they're skipped."""
+    found = {title: cell for title, cell in row.items() if title in cells or title not in skipped}
+    expected = dict.fromkeys(found, "") | {title: str(cell) for title, cell in cells.items()}
+    assert found == expected, (row, expected)
+
+
+def compare_groups(table, groups, names):
+    members = [(name, each) for name, group in zip(names, groups, strict=True) for each in group]
+    for row, (name, each) in zip(table, members, strict=True):
+        expect(row, {"group": name, "site": each.name, "year": 2026, "days": len(each.days),
+                     "aadt": round(each.aadt)})
+
+
+def compare_month_and_weekday_factors(table, groups, names):
+    for name, pattern in zip(names, map(mean_pattern, groups), strict=True):
         expected = pattern.weekdays + list(pattern.months.values())
-        assert [row[name] for row in factors] == [f"{factor:.3f}" for factor in expected], name
-
-    members = [(name, each) for name, group in zip(names, groups) for each in group]
-    for row, (name, each) in zip(run("groups", *options), members, strict=True):
-        cells = [name, each.name, len(each.days), round(each.aadt)]
-        expect(row, ["group", "site", "days", "aadt"], cells)
-
-    trials = {frozenset(WEEKDAYS): compare_errors(groups, tolerance, options)}
-    estimates = run("estimate", *options, "short.csv")
-    for row, (name, days) in zip(estimates, roads.items(), strict=True):
-        if len(days) < 3:
-            expect(row, ["site", "days", "group", "aadt"], [name, len(days)])
-            continue
-        group, apart, aadt = expand(days, patterns, tolerance)
-        cells = [name, len(days), "unmatched" if group is None else names[group], f"{apart}%"]
-        if group is not None and (note := zeros_note(days, patterns[group])
-                                  or rival_note(days, patterns, group, names, tolerance)):
-            assert row["note"] == note, (row, note)
-        elif group is not None:
-            weekdays = frozenset(day.weekday() for day in days)
-            if weekdays not in trials:
-                trials[weekdays] = list(run_trials(groups, weekdays, tolerance, False))
-            ends = error_range(trials[weekdays], groups, group)
-            cells += [round(aadt * multiple) for multiple in [1, *ends]]
-        expect(row, ["site", "days", "group", "difference", "aadt", "low", "high"], cells)
-    print(f"at {tolerance}%, groups of {[len(group) for group in groups]} agree")
+        assert [row[name] for row in table] == [f"{factor:.3f}" for factor in expected], name
 
 
-def compare_same_days(counters, roads, tolerance):
-    options = ["gappy_permanent.csv", "--same-days", "--year=2026", f"--tolerance={tolerance}"]
-    groups = form_groups(counters, tolerance)
-    patterns = dict(enumerate(map(mean_pattern, groups)))
-    factors = [day_factors(group) for group in groups]
-    table = run("factors", *options)
-    names = list(table[0])[1:]
-    assert len(names) == len(groups), (names, groups)
-    for row, day in zip(table, sorted(set().union(*factors)), strict=True):
-        cells = [f"{own[day]:.3f}" if day in own else "" for own in factors]
-        expect(row, ["date", *names], [day, *cells])
-
-    trials = {frozenset(WEEKDAYS): compare_errors(groups, tolerance, options)}
-    titles = ["site", "year", "days", "shared", "group", "difference", "aadt", "low", "high"]
-    for year in 2026, 2027:
-        estimates = run("estimate", *options, "both_short.csv", "--counted", str(year))
-        for row, (name, all_days) in zip(estimates, roads.items(), strict=True):
-            days = {day: hours for day, hours in all_days.items() if day.year == year}
-            cells = [name, 2026, len(days)]
-            if len(days) < 3:
-                expect(row, titles, cells)
-                continue
-            group, apart, _ = expand(days, patterns, tolerance)
-            if group is None:
-                expect(row, titles, cells + ["", "unmatched", f"{apart}%"])
-                continue
-            shared = {day: hours for day, hours in days.items() if day in factors[group]}
-            cells += [len(shared), names[group], f"{apart}%"]
-            note = "under 3 shared days" if len(shared) < 3 else zeros_note(shared, patterns[group])
-            if note := note or rival_note(days, patterns, group, names, tolerance):
-                assert row["note"] == note, (row, note)
-            else:
-                weekdays = frozenset(day.weekday() for day in shared)
-                if weekdays not in trials:
-                    trials[weekdays] = list(run_trials(groups, weekdays, tolerance, True))
-                ends = error_range(trials[weekdays], groups, group)
-                cells += [round(scale_by_days(shared, factors[group]) * by) for by in [1, *ends]]
-            expect(row, titles, cells)
-    print(f"at {tolerance}%, they agree by the same days too")
+def compare_day_factors(table, groups, names):
+    factors = dict(zip(names, map(day_factors, groups), strict=True))
+    for row, day in zip(table, sorted(set().union(*factors.values())), strict=True):
+        cells = {name: f"{own[day]:.3f}" for name, own in factors.items() if day in own}
+        expect(row, {"date": day} | cells)
 
 
-def compare_both_methods(tolerance):
-    for check, permanent, short in [(compare, "permanent.csv", "short.csv"),
-                                    (compare_same_days, "gappy_permanent.csv", "both_short.csv")]:
-        counters = [Counter(name, days) for name, days in usable_days(permanent).items()]
-        check(counters, usable_days(short), tolerance)
+def compare_errors(table, groups, trials):
+    for row, at in zip(table, range(len(groups)), strict=True):
+        went_to = [found for own, found, _ in trials if own == at]
+        cells = {"counters": len(groups[at]), "weeks": len(went_to), "own group": went_to.count(at),
+                 "other group": sum(found not in (at, None) for found in went_to),
+                 "unmatched": went_to.count(None)}
+        for title, end in zip(["low", "high"], error_range(trials, groups, at)):
+            cells[title] = f"{end - 1:+.1%}" if abs(end - 1) >= 0.0005 else "0.0%"
+        expect(row, cells, skipped=["group", "note"])
 
 
-def write_two_years(source, target, is_kept):
-    """Repeats the counts 52 weeks later with a tenth more traffic, and keeps only some days."""
-    with open(target, "w") as out:
-        out.write("site,start,count\n")
-        for row in csv.DictReader(open(source)):
-            (first, time), count = row["start"].split(), int(row["count"])
-            for weeks, vehicles in (0, count), (52, count * 11 // 10):
-                day = date.fromisoformat(first) + timedelta(weeks=weeks)
-                if (day.year == 2027) == (weeks == 52) and is_kept(row["site"], day):
-                    out.write(f"{row['site']},{day} {time},{vehicles}\n")
+def compare(council, tolerances, same_days=False):
+    """Compares what each command prints. With `same_days`, the council needs two years' counts."""
+    counters = [Counter(name, days) for name, days in usable_days(council.permanent).items()]
+    roads = usable_days(council.short)
+    method = ["--same-days", "--year=2026"] if same_days else []
+    compare_factors = compare_day_factors if same_days else compare_month_and_weekday_factors
+
+    for tolerance in tolerances:
+        options = [council.permanent, "--tolerance", str(tolerance), *method]
+        groups = form_groups(counters, tolerance)
+        factors = run("factors", *options)
+        names = list(factors[0])[1:]
+        compare_factors(factors, groups, names)
+        if not same_days:  # `groups` has no such option.
+            compare_groups(run("groups", *options), groups, names)
+        weekly = run_trials(groups, frozenset(WEEKDAYS), tolerance, same_days)
+        compare_errors(run("errors", *options), groups, weekly)
+        for counted in [2026, 2027] if same_days else [2026]:
+            counting = ["--counted", str(counted)] if same_days else []
+            table = run("estimate", *options, council.short, *counting)
+            for row, (name, all_days) in zip(table, roads.items(), strict=True):
+                days = {day: hours for day, hours in all_days.items() if day.year == counted}
+                cells = {"site": name, "year": 2026, "days": len(days)}
+                cells |= estimate_cells(days, groups, names, tolerance, same_days)
+                expect(row, cells, skipped=["left out", "note"])
+        print(*options, f"agrees, with groups of {[len(group) for group in groups]}")
 
 
-def add_roadworks(path):
+# The names of two files. Each of the functions below writes new ones, and changes none.
+Council = namedtuple("Council", ["permanent", "short"])
+
+
+def rewrite(source, prefix, rows_for):
+    """Writes a file that has rows_for(row) in place of each of the source's rows."""
+    rows = [new for row in csv.DictReader(open(source)) for new in rows_for(row)]
+    with open(f"{prefix}_{source}", "w") as out:
+        writer = csv.DictWriter(out, rows[0], lineterminator="\n")
+        writer.writeheader()
+        writer.writerows(rows)
+    return out.name
+
+
+def made_up_council():
+    """Ten counters and 40 roads, in 2026."""
+    maker = Path(__file__).resolve().parent.parent / "examples" / "make_counts.py"
+    subprocess.run([sys.executable, maker, "40", "5"], check=True)
+    return Council("permanent.csv", "short.csv")
+
+
+def days_to_keep(permanent):
+    """Each counter loses days of its own, and all lose the 10th to the 14th of every other month.
+
+    They keep one day of each kind, so that they can still be measured. They end in August 2027.
+    """
+    kept = set()
+    for site, days in usable_days(permanent).items():
+        needed = {kind(day): day for day in days}.values()
+        for day in YEAR + [day + timedelta(365) for day in YEAR[:230]]:
+            is_lost = random.random() < 0.1 or (day.month % 2 == 0 and 10 <= day.day <= 14)
+            if day in needed or not is_lost:
+                kept.add((site, day))
+    return kept
+
+
+def with_second_year(council):
+    """Repeats the counts 52 weeks later with a tenth more traffic, and gives the counters gaps."""
+    def repeat(row, kept=None):
+        (first, time), count = row["start"].split(), int(row["count"])
+        for weeks, vehicles in (0, count), (52, count * 11 // 10):
+            day = date.fromisoformat(first) + timedelta(weeks=weeks)
+            if (day.year == 2027) == (weeks == 52) and (kept is None or (row["site"], day) in kept):
+                yield row | {"start": f"{day} {time}", "count": vehicles}
+
+    kept = days_to_keep(council.permanent)
+    return Council(rewrite(council.permanent, "two_years", lambda row: repeat(row, kept)),
+                   rewrite(council.short, "two_years", repeat))
+
+
+def with_directions(council):
+    """Gives each site one to three directions. Some roads lose one of theirs every evening."""
+    def split(row, stops):
+        number, hour, left = int(row["site"][1:]), int(row["start"][11:13]), int(row["count"])
+        for lane in range(number % 3, -1, -1):
+            count = round(left * random.uniform(0.3, 0.6)) if lane else left
+            left -= count
+            if stops and lane == 1 and number % 5 < 3 and hour >= 19:
+                count = 0
+            yield {"site": row["site"], "direction": f"lane {lane}", "start": row["start"],
+                   "count": count}
+
+    return Council(rewrite(council.permanent, "lanes", lambda row: split(row, stops=False)),
+                   rewrite(council.short, "lanes", lambda row: split(row, stops=True)))
+
+
+def with_roadworks(council):
     """Cuts the traffic at three counters for three months each."""
     works = {"P1": ("05", "07", 30), "P3": ("02", "04", 50), "P4": ("07", "09", 40)}
-    rows = list(csv.DictReader(open(path)))
-    with open(path, "w") as out:
-        out.write("site,direction,start,count\n")
-        for row in rows:
-            first, last, percent = works.get(row["site"], ("01", "12", 100))
-            if first <= row["start"][5:7] <= last:
-                row["count"] = str(round(int(row["count"]) * percent / 100))
-            out.write(",".join(row.values()) + "\n")
+
+    def cut(row):
+        first, last, percent = works.get(row["site"], ("01", "12", 100))
+        if first <= row["start"][5:7] <= last:
+            return [row | {"count": round(int(row["count"]) * percent / 100)}]
+        return [row]
+
+    return council._replace(permanent=rewrite(council.permanent, "works", cut))
 
 
-def split_into_directions(path, stops):
-    """Gives each site one to three directions. If `stops`, some lose one of them every evening."""
-    rows = list(csv.DictReader(open(path)))
-    with open(path, "w") as out:
-        out.write("site,direction,start,count\n")
-        for row in rows:
-            number, hour, left = int(row["site"][1:]), int(row["start"][11:13]), int(row["count"])
-            for lane in range(number % 3, -1, -1):
-                count = round(left * random.uniform(0.3, 0.6)) if lane else left
-                left -= count
-                if stops and lane == 1 and number % 5 < 3 and hour >= 19:
-                    count = 0
-                out.write(f"{row['site']},lane {lane},{row['start']},{count}\n")
+def main():
+    random.seed(1)
+    one_year = made_up_council()
+    two_years = with_second_year(one_year)
+
+    # At the lower two, groups split and some weeks go astray. At the highest, there's one group.
+    tolerances = [3, 4.5, 12, 70]
+    compare(one_year, tolerances)
+    compare(two_years, tolerances, same_days=True)
+
+    lanes, two_year_lanes = with_directions(one_year), with_directions(two_years)
+    compare(lanes, [12])
+    compare(two_year_lanes, [12], same_days=True)
+
+    works, two_year_works = with_roadworks(lanes), with_roadworks(two_year_lanes)
+    compare(works, [12])
+    compare(two_year_works, [12], same_days=True)
+
+    # The roadworks are there to try the rule on a second group.
+    assert any("also fits" in row["note"] for row in run("estimate", *works))
 
 
-maker = Path(__file__).resolve().parent.parent / "examples" / "make_counts.py"
-subprocess.run([sys.executable, maker, "40", "5"], check=True)
-counters = [Counter(name, days) for name, days in usable_days("permanent.csv").items()]
-roads = usable_days("short.csv")
-
-# At the lower two, groups split and some weeks go astray. At the highest, there's one group.
-for tolerance in 3, 4.5, 12, 70:
-    compare(counters, roads, tolerance)
-
-# Each counter loses days of its own, and all lose the 10th to the 14th of every other month. They
-# keep one day of each kind, so that they can still be measured. The file ends in August 2027.
-random.seed(1)
-kept = set()
-for each in counters:
-    needed = {kind(day): day for day in each.days}.values()
-    for day in YEAR + [day + timedelta(365) for day in YEAR[:230]]:
-        is_lost = random.random() < 0.1 or (day.month % 2 == 0 and 10 <= day.day <= 14)
-        if day in needed or not is_lost:
-            kept.add((each.name, day))
-write_two_years("permanent.csv", "gappy_permanent.csv", lambda site, day: (site, day) in kept)
-write_two_years("short.csv", "both_short.csv", lambda site, day: True)
-counters = [Counter(name, days) for name, days in usable_days("gappy_permanent.csv").items()]
-roads = usable_days("both_short.csv")
-for tolerance in 3, 4.5, 12, 70:
-    compare_same_days(counters, roads, tolerance)
-
-for path in "permanent.csv", "short.csv", "gappy_permanent.csv", "both_short.csv":
-    split_into_directions(path, stops="short" in path)
-print("with directions:")
-compare_both_methods(12)
-
-for path in "permanent.csv", "gappy_permanent.csv":
-    add_roadworks(path)
-print("with roadworks too:")
-compare_both_methods(12)
-assert any("also fits" in row["note"] for row in run("estimate", "permanent.csv", "short.csv"))
+main()

@@ -51,11 +51,12 @@ pub fn dead_alone(logs: DayLogs, stray_dates: Set<Date>) -> Set<Date> {
   claim every date, _ in logs { result.has(date) or not stray_dates.has(date) }
   claim every date in result { stray_dates.has(date) or has_cause(logs, result, date) }
 
-  found = Set.of(logs.keys().filter(date => {
-    stray_dates.has(date) or has_dead_zeros(logs, Set(), logs[date])
-  }))
-
-  if found.is_empty() { found } else { judge_again(logs, found) }
+  var dead = Set<Date>()
+  found =
+    logs.keys().filter(date => stray_dates.has(date) or has_dead_zeros(logs, dead, logs[date]))
+  if found.is_empty() { return dead }
+  dead.extend(found)
+  judge_again(logs, dead)
 }
 
 spec fn has_any_cause(site: SiteLog, dead: Set<Date>, date: Date) -> Bool {
@@ -91,19 +92,20 @@ pub fn dead_in_any(site: SiteLog) -> Set<Date> {
   claim every date in result { has_any_cause(site, result, date) }
 
   stray_dates = strays.find(site.directions)
-  var dead = Set<Date>()
-  for name, logs in site.directions {
+  by_direction = site.directions.map((name, logs) => dead_alone(logs, stray_dates[name]))
+  sum = site.sum else return by_direction[0]
+  var dead = dead_alone(sum, Set())
+  spec by_sum = dead
+  for done, own in by_direction {
+    invariant dead.has_all(by_sum)
+    invariant every at in 0..done { dead.has_all(by_direction[at]) }
     invariant every date in dead { has_any_cause(site, dead, date) }
 
-    own = dead_alone(logs, stray_dates[name])
     spec before = dead
     dead.add_all(own)
     proof causes_stay(site, before, dead)
     proof causes_stay(site, own, dead)
   }
-
-  sum = site.sum else return dead
-  dead.add_all(dead_alone(sum, Set()))
 
   // A dead direction has lowered the sum on its days, which mustn't pass for what's usual.
   all = judge_again(sum, dead)

@@ -11,6 +11,7 @@ import ./trials { Trial, Weekdays }
 
 // What every count in a run is judged by. `year` is that of the groups' factors.
 pub data Basis { groups: [Group], year: Year, tolerance: Difference, method: Method }
+  where not groups.is_empty()
 
 // `year` is the one that the figure is for, and `days` is how many were usable.
 pub data Estimate { site: Text, year: Year, days: Int, left_out: Int, answer: Answer }

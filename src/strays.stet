@@ -94,5 +94,7 @@ pub fn find(directions: Directions) -> Map<Text, Set<Date>> {
   }
 
   most = busiest(directions)
-  Map.of(directions.keys(), name => (name, dates_in(directions[name], most)))
+  var found = Map<Text, Set<Date>>()
+  for name, logs in directions { found[name] = dates_in(logs, most) }
+  found
 }

@@ -11,7 +11,7 @@ None.
   blank for the hour that's skipped.
 - **Dead counters.** A dead counter never counts as an empty road, in a figure or in judging another
   day, and traffic in one direction doesn't excuse a dead counter in another. Three checks tell the
-  two apart, within the limits that README.md gives:
+  two apart, within the limits that LIMITS.md gives:
   - No figure rests on a day with no traffic, or on one that's touched by a run of zeros in which
     ten or more vehicles were expected.
   - No figure rests on a day of strays, when a direction or a whole road counted under 50 vehicles
@@ -67,10 +67,6 @@ None.
 
 ### Permanent counters and groups
 - A permanent counter's missing day is taken to be the mean of the same weekday in its month.
-- A permanent counter that can't be measured gets a warning, and doesn't change the exit code.
-- One counter may be a group. It gives figures, but no range.
-- Bank and school holidays are ordinary days in grouping and matching. Without `--same-days`, they
-  are in the factors, the figures and the ranges too.
 - The closest counters are grouped first. Each member has the same weight in its group's factors.
 - A group is called "summer visitor" if July and August average 1.25 or more, or else "weekend
   leisure" if its weekend averages 1.1 or more, or else "commuter" if both rush hours are a fifth
@@ -84,8 +80,7 @@ None.
 - A day of 23 or 25 hours counts for its real total, and has the same month and weekday factors as
   any Sunday.
 - The search for a second group compares differences as they're printed, and figures unrounded. Its
-  note names the closest such group, or the first that's listed in a tie. Any other reason for no
-  figure comes first.
+  note names the closest such group, or the first that's listed in a tie.
 
 ### Suspect zeros
 - The missing share is rounded to a tenth of a percent, with a half going up, and is used rounded.

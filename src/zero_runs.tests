@@ -63,7 +63,7 @@ test "a road with a thousand vehicles a day isn't empty from 22:00 to 06:00 ever
   expect dead_days((_, hour) => if hour is 6..=21 { 63 } else { 0 }).size == 7
 }
 
-// This is the limit that README.md warns of. If it moves, so should the warning.
+// This is the limit that LIMITS.md warns of. If it moves, so should the warning.
 test "a quieter road that reads zero from 22:00 to 06:00 every night keeps its days" {
   expect dead_days((_, hour) => if hour is 6..=21 { 62 } else { 0 }).is_empty()
 }

@@ -9,6 +9,14 @@ no warning. [README.md](README.md#the-method) explains the method and its terms.
   away.
 - **A second download can't fill in a blank.** An extra row spoils its day, even if one of the two
   is blank. A blank row for the hour that the clocks skip does no harm.
+- **Dates with the month first are read as British ones,** if no day is past the 12th. A count from
+  `08/03/2026` to `08/09/2026` is taken as the 8th of seven months, and a visitors' road of 1,170
+  then gets about 1,820.
+- **A name that's encoded in two ways makes two sites.** If one direction's file has the ŷ of
+  `Tŷ Croes` as one character, and the other's has a y and an accent, the road gets two rows that
+  look the same, each with half of its traffic.
+- **One wild count is believed,** up to 1,000,000 vehicles. A single hour of 65535 at a permanent
+  counter can leave a sound road unmatched in that month, and nothing points to the counter.
 
 ## Directions
 - **A logger's own totals double the traffic.** A direction such as `Both` is added in like any
@@ -24,6 +32,9 @@ no warning. [README.md](README.md#the-method) explains the method and its terms.
   Both names count toward that year's number, so later years are lost too. Correct the names.
 - **A day is dead if any direction is.** Remove the rows of one that's always empty, or nearly so,
   such as the wrong way along a one-way street, or the road will have no usable days.
+- **Days that are dead in one direction can excuse the other's zeros,** since each direction is
+  judged alone. If `S` is dead for three days on which `N` reads zero at 08:00, the same zero in `N`
+  can pass on the fourth. That gave 395 for a road of 400.
 - **Quiet directions read zero by chance,** which can cost days or a figure. Of made-up roads with
   200 to 4,000 vehicles a day, almost none lost their figure in two even directions, 2% did when the
   flow was four to one, and a fifth did in four uneven lanes. For such lanes, check the counts by
@@ -66,6 +77,9 @@ The rule on strays doesn't catch every dead counter, and it can cost sound days.
   all of its days. One wild count, or one very busy day, can do the same to a very quiet lane.
 
 ## Permanent counters and groups
+- **One week can stand for a permanent counter's month.** If a lone counter is down from 1 to 24
+  December, and traffic then halves, a road of 1,000 that's counted early that month gets about
+  1,900.
 - **A very quiet lane can be unmatched by chance.**
 - **Roadworks that leave a counter in its group still sway the figures.** In a group of two, with
   one at 30% for June, a road of 1,000 that's counted in June gets about 1,500.

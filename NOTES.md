@@ -40,7 +40,8 @@ None.
 
 ## Other rules
 ### Reading the files
-- The clocks are those of Europe/London, whatever the machine's zone is. Years run from 1848 to 9998.
+- The clocks are those of Europe/London, whatever the machine's zone is.
+- Years run from 1848 to 9998.
 - When the clocks go back, a 01:00 with no offset is the earlier hour unless that already has a row,
   even a blank one. Otherwise it's the later, however many there are.
 - A file with two columns called site, start, count or direction is refused. Other headings may

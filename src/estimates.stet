@@ -20,9 +20,9 @@ pub data Estimate { site: Text, year: Year, days: Int, left_out: Int, answer: An
 pub type Answer =
   | too_few_days
   | unmatched(nearest: Difference)
-  | matched(group: Size, difference: Difference, Scaling)
+  | matched(group: Size, difference: Difference, Decision)
 
-pub data Scaling { shared_days: Size, outcome: Outcome }
+pub data Decision { shared_days: Size, outcome: Outcome }
 
 pub type Outcome =
   | too_few_shared_days
@@ -35,7 +35,11 @@ pub data Figure { aadt: F64, range: Range? }
 pub data Range { low: F64, high: F64 }
 
 pub fn Answer.figure(self) -> Figure? {
-  if self is :matched(_, _, scaling) and scaling.outcome is :figure(figure) { figure } else { none }
+  if self is :matched(_, _, decision) and decision.outcome is :figure(figure) {
+    figure
+  } else {
+    none
+  }
 }
 
 // Trials are slow, and counts on the same weekdays have the same ones.
@@ -79,7 +83,7 @@ spec fn is_due(outcome: Outcome, usable: [Day], own: Size, basis: Basis) -> Bool
 }
 
 // If there are several reasons to give no figure, this has the first.
-fn scale(usable: [Day], own: Size, basis: Basis, edit known: KnownTrials) -> Scaling {
+fn decide(usable: [Day], own: Size, basis: Basis, edit known: KnownTrials) -> Decision {
   require own < basis.groups.size
   claim is_due(result.outcome, usable, own, basis)
 
@@ -95,7 +99,7 @@ fn scale(usable: [Day], own: Size, basis: Basis, edit known: KnownTrials) -> Sca
     :figure(figure_for(shared, own, basis, edit known))
   }
 
-  Scaling { shared_days: shared.size, outcome }
+  Decision { shared_days: shared.size, outcome }
 }
 
 // Whether this is the group and the figure, or the lack of them, that a count's days allow.
@@ -104,9 +108,9 @@ pub spec fn is_allowed(answer: Answer, usable: [Day], basis: Basis) -> Bool {
     :too_few_days => answer is :too_few_days
     :unmatched(_) => answer is :unmatched(_)
     :matched(own, _) => own < basis.groups.size
-      and answer is :matched(group, _, scaling)
+      and answer is :matched(group, _, decision)
       and group == own
-      and is_due(scaling.outcome, usable, own, basis)
+      and is_due(decision.outcome, usable, own, basis)
   }
 }
 
@@ -126,7 +130,7 @@ pub fn for_sites(sites: [Site], counted: Year, basis: Basis) -> List<Estimate> {
     answer: Answer = match expansion.assign(usable, patterns, basis.tolerance) {
       :too_few_days => :too_few_days
       :unmatched(nearest) => :unmatched(nearest)
-      :matched(own, difference) => :matched(own, difference, scale(usable, own, basis, edit known))
+      :matched(own, difference) => :matched(own, difference, decide(usable, own, basis, edit known))
     }
 
     left_out = site.days.size + site.left_out.size - usable.size

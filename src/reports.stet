@@ -106,7 +106,7 @@ fn note_for(answer: Answer, counted: Year, groups: [Group]) -> Text {
   match answer {
     :too_few_days => "under {expansion.least_days} usable days in {counted}"
     :unmatched(_) => "resembles no group"
-    :matched(group, _, scaling) => match scaling.outcome {
+    :matched(group, _, decision) => match decision.outcome {
       :too_few_shared_days => "under {expansion.least_days} shared days"
       :suspect_zeros(share) => "suspect zeros: {share}% of traffic missing"
       :also_fits(rival) => "also fits {groups[rival].name}"
@@ -122,7 +122,7 @@ fn cell_under(heading: Heading, estimate: Estimate, counted: Year, groups: [Grou
     :year => "{estimate.year}"
     :days => "{estimate.days}"
     :left_out => "{estimate.left_out}"
-    :shared => if answer is :matched(_, _, scaling) { "{scaling.shared_days}" } else { "" }
+    :shared => if answer is :matched(_, _, decision) { "{decision.shared_days}" } else { "" }
     :group => match answer {
       :too_few_days => ""
       :unmatched(_) => "unmatched"
@@ -149,7 +149,7 @@ spec fn shows(sheet: Sheet, row: Int, estimate: Estimate, groups: [Group]) -> Bo
       :matched(group, _, _) =>
         group < groups.size and sheet.has_cell(row, "group", groups[group].name)
     }
-    and if estimate.answer is :matched(_, _, scaling) and scaling.outcome is :figure(figure) {
+    and if estimate.answer is :matched(_, _, decision) and decision.outcome is :figure(figure) {
       sheet.has_cell(row, "aadt", figure.aadt.to_fixed(0))
     } else {
       sheet.has_cell(row, "aadt", "")

@@ -142,12 +142,12 @@ fn sum_at(directions: Directions, date: Date, slot: Int) -> Count? {
   sum
 }
 
-fn sum_on(directions: Directions, date: Date, has_directions: Bool) -> DayLog {
-  proved require has_directions == has_every_direction(directions, date)
+fn sum_on(directions: Directions, date: Date, has_all_directions: Bool) -> DayLog {
+  proved require has_all_directions == has_every_direction(directions, date)
   claim result.date == date and is_sum(result, directions)
 
   counts = List.filled_by(clock.hours_in(date), slot => {
-    if has_directions { sum_at(directions, date, slot) } else { none }
+    if has_all_directions { sum_at(directions, date, slot) } else { none }
   })
 
   has_extra_hour = directions.any((_, logs) => logs.get(date) is some(log) and log.has_extra_hour)
